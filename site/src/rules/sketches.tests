@@ -1,0 +1,38 @@
+// Helpers that let a test draw a reef and name its cells.
+import ./grid { Cell }
+import ./reef { Reef }
+
+pub fn at(name: Str) -> Cell {
+  grid.cells(grid.max_columns, grid.max_rows).first_where(cell => grid.name_of(cell) == name)
+    else panic("there's no such cell")
+}
+
+pub fn cells(names: Str) -> List<Cell> { names.words().list().map(name => at(name)) }
+
+pub fn names(found: [Cell]) -> Text { found.map(cell => grid.name_of(cell)).join(" ") }
+
+// In a sketch, "." is open water and "#" is coral.
+pub fn water_of(sketch: Str) -> List<Cell> {
+  var water = List<Cell>()
+  for row, line in sketch.lines() {
+    for column, mark in line.words().list() {
+      if mark == "." { water.push(grid.cell_at(column, row)) }
+    }
+  }
+
+  water
+}
+
+pub fn reef_of(sketch: Str) -> Reef { Reef.of(water_of(sketch)) else panic("the water is split") }
+
+// Seven cells in a line, from A1 to A7.
+pub fn channel() -> Reef { reef_of(". . . . . . .") }
+
+// The only way between the top and the bottom is by B4.
+pub fn horseshoe() -> Reef {
+  reef_of("""
+    . . . .
+     # # # .
+    . . . .
+    """)
+}
