@@ -1,4 +1,5 @@
 // Helpers that let a test draw a reef and name its cells.
+import ./clues { Patch }
 import ./grid { Cell }
 import ./reef { Reef }
 
@@ -36,3 +37,5 @@ pub fn horseshoe() -> Reef {
     . . . .
     """)
 }
+
+pub fn patch(fish: Size, name: Str) -> Patch { Patch { fish, cell: at(name) } }

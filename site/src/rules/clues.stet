@@ -1,0 +1,42 @@
+// The three kinds of clue, and what each one means.
+import ./gardens { Fish, claimants, garden_size, owns }
+import ./grid { Cell, touches }
+import ./reef { Reef }
+
+// A fish and a cell, such as one that it owns or one that it might live in.
+pub data Patch { fish: Fish, cell: Cell }
+
+pub type Clue =
+  | border(near: Patch, far: Patch)
+  | dispute(cell: Cell, first: Fish, second: Fish)
+  | garden(patch: Patch, size: Size)
+
+pub fn Clue.holds(self, reef: Reef, homes: [Cell]) -> Bool {
+  match self {
+    :border(near, far) => near.fish != far.fish
+      and is_step(reef, near.cell, far.cell)
+      and owns(reef, homes, near.fish, near.cell)
+      and owns(reef, homes, far.fish, far.cell)
+    :dispute(cell, first, second) => claimants(reef, homes, cell) == [first, second]
+    :garden(patch, size) =>
+      owns(reef, homes, patch.fish, patch.cell) and garden_size(reef, homes, patch.fish) == size
+  }
+}
+
+fn is_step(reef: Reef, from: Cell, to: Cell) -> Bool {
+  reef.water.has(from) and reef.water.has(to) and touches(from, to)
+}
+
+// The cells that a clue is drawn on.
+pub fn Clue.cells(self) -> List<Cell> {
+  match self {
+    :border(near, far) => [near.cell, far.cell]
+    :dispute(cell, _, _) => [cell]
+    :garden(patch, _) => [patch.cell]
+  }
+}
+
+// Whether these homes are all in open water, and contradict none of the clues.
+pub fn fits(reef: Reef, clues: [Clue], homes: [Cell]) -> Bool {
+  homes.all(home => reef.water.has(home)) and clues.all(clue => clue.holds(reef, homes))
+}
