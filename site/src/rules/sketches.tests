@@ -1,6 +1,7 @@
 // Helpers that let a test draw a reef and name its cells.
-import ./clues { Patch }
+import ./clues { Clue, Patch }
 import ./grid { Cell }
+import ./puzzle { Puzzle }
 import ./reef { Reef }
 
 pub fn at(name: Str) -> Cell {
@@ -39,3 +40,10 @@ pub fn horseshoe() -> Reef {
 }
 
 pub fn patch(fish: Size, name: Str) -> Patch { Patch { fish, cell: at(name) } }
+
+// Two borders in the channel, whose answer is A1, A4 and A7.
+pub fn three_in_a_row() -> Puzzle {
+  left = Clue.border(patch(0, "A2"), patch(1, "A3"))
+  right = Clue.border(patch(1, "A5"), patch(2, "A6"))
+  Puzzle.of(channel(), [left, right], 3) else panic("these clues have one answer")
+}

@@ -1,0 +1,66 @@
+// What the player has marked on a reef.
+import ./clues { Patch, fits }
+import ./gardens { Fish }
+import ./grid { Cell }
+import ./puzzle { Puzzle }
+import ./reef { Reef }
+
+pub data Notes { crossed: List<Patch> = [], placed: List<Patch> = [] }
+
+// A fish leaves a home that's crossed out under it.
+pub fn Notes.cross_out(edit self, patch: Patch) {
+  claim every other: Patch {
+    @crossed.has(other) == (other == patch or (old @crossed).has(other))
+  }
+
+  if not @crossed.has(patch) { @crossed.push(patch) }
+  @placed.retain(other => other != patch)
+}
+
+pub fn Notes.rub_out(edit self, patch: Patch) { @crossed.retain(other => other != patch) }
+
+// Does nothing if a fish has already been placed in that cell.
+pub fn Notes.place(edit self, patch: Patch) {
+  if @placed.any(other => other.cell == patch.cell) { return }
+  @lift(patch.fish)
+  @placed.push(patch)
+  @placed.sort_by(other => other.fish)
+}
+
+pub fn Notes.lift(edit self, fish: Fish) { @placed.retain(other => other.fish != fish) }
+
+pub fn Notes.open_homes(self, reef: Reef, fish: Fish) -> List<Cell> {
+  reef.water.filter(cell => not @crossed.has(Patch { fish, cell }))
+}
+
+// A fish is located where it was placed, or else in the only home that it has left.
+pub fn Notes.home_of(self, reef: Reef, fish: Fish) -> Cell? {
+  claim if result is some(home) { reef.water.has(home) }
+
+  for patch in @placed {
+    if patch.fish == fish and reef.water.has(patch.cell) { return patch.cell }
+  }
+
+  if @open_homes(reef, fish) is [only] { only } else { none }
+}
+
+// Every fish's home, or none while any is still hidden.
+pub fn Notes.homes(self, puzzle: Puzzle) -> List<Cell>? {
+  claim (result is none)
+    == any fish in 0..puzzle.fish_count() { @home_of(puzzle.reef, fish) is none }
+  claim if result is some(homes) {
+    homes.size == puzzle.fish_count()
+      and every fish, home in homes { @home_of(puzzle.reef, fish) == home }
+  }
+
+  var found = List<Cell>()
+  for fish in 0..puzzle.fish_count() { found.push(try @home_of(puzzle.reef, fish)) }
+  found
+}
+
+// The player is judged by the clues, which comes to the same as having found the answer.
+pub fn Notes.solves(self, puzzle: Puzzle) -> Bool {
+  claim result == every fish, home in puzzle.answer { @home_of(puzzle.reef, fish) == home }
+
+  @homes(puzzle) is some(homes) and fits(puzzle.reef, puzzle.clues, homes)
+}
