@@ -73,6 +73,11 @@ pub fn Reef.of(water: [Cell]) -> Reef? {
 // The fewest steps between two cells of open water.
 pub fn Reef.steps(self, from: Cell, to: Cell) -> Int { @distances[from][to] }
 
+// The water that's exactly this many steps from `center`.
+pub fn Reef.ring(self, center: Cell, steps: Int) -> List<Cell> {
+  @water.filter(cell => @steps(cell, center) == steps)
+}
+
 // A swim stays in open water, and each of its steps is to a touching cell.
 pub spec fn is_swim(reef: Reef, cells: [Cell], from: Cell, to: Cell) -> Bool {
   cells.size > 0

@@ -1,0 +1,92 @@
+// A hint takes the next step from the player's own notes. The answer is only used to decide which
+// of those notes can be trusted, and the homes that a hint crosses out come from the clues.
+import ./clues { Patch, fits }
+import ./deduction { Deduction, deductions, is_sound }
+import ./demands { Need, are_open }
+import ./gardens { Fish }
+import ./grid { Cell }
+import ./notes { Notes }
+import ./puzzle { Puzzle }
+
+pub type Hint =
+  // `open` has the homes that each fish had left when the deduction was made.
+  | ruled_out(deduction: Deduction, open: List<List<Cell>>)
+  // The fish's real home had been crossed out, so its crosses on one ring were rubbed out.
+  | reopened(fish: Fish, center: Cell, steps: Int)
+  // The fish had been placed in a home that's rightly crossed out.
+  | lifted(fish: Fish)
+
+// Wherever the other fish go, putting this one here contradicts one of the puzzle's clues.
+spec fn contradicts_a_clue(puzzle: Puzzle, patch: Patch) -> Bool {
+  every homes: List<Cell> {
+    if homes.size == puzzle.fish_count() and homes.get(patch.fish) == patch.cell {
+      not fits(puzzle.reef, puzzle.clues, homes)
+    }
+  }
+}
+
+// Makes one hint's changes to the notes, and returns the reason for them.
+pub fn give_hint(puzzle: Puzzle, edit marks: Notes) -> Hint? {
+  claim every patch in marks.crossed {
+    (old marks.crossed).has(patch) or contradicts_a_clue(puzzle, patch)
+  }
+
+  open = List.filled_by(puzzle.fish_count(), fish => homes_left(puzzle, marks, fish))
+  for fish, home in puzzle.answer {
+    if not open[fish].has(home) { return reopen_ring(puzzle, edit marks, fish) }
+  }
+
+  if marks.placed.first_where(patch => is_stray(puzzle, marks, patch)) is some(stray) {
+    marks.lift(stray.fish)
+    return :lifted(stray.fish)
+  }
+
+  easiest = try deductions(puzzle.reef, puzzle.clues, open)
+    .min_by(it => (effort(it.demand.need), -it.ruled_out.size))
+  follow(easiest, puzzle, open, edit marks)
+  :ruled_out(easiest, open)
+}
+
+// A fish that's rightly placed counts as found. One that's wrongly placed is ignored.
+fn homes_left(puzzle: Puzzle, marks: Notes, fish: Fish) -> List<Cell> {
+  home = puzzle.answer[fish]
+  if marks.home_of(puzzle.reef, fish) == home {
+    [home]
+  } else {
+    marks.open_homes(puzzle.reef, fish)
+  }
+}
+
+fn is_stray(puzzle: Puzzle, marks: Notes, placed: Patch) -> Bool {
+  marks.crossed.has(placed) and puzzle.answer.get(placed.fish) != placed.cell
+}
+
+table effort(need: Need) -> Int {
+  :own_side(_)                                 => 0
+  :level_with(_) or :ahead_of(_) or :behind(_) => 1
+  :at_most(_) or :at_least(_)                  => 2
+}
+
+fn follow(step: Deduction, puzzle: Puzzle, open: [List<Cell>], edit marks: Notes) {
+  proved require puzzle.clues.has(step.clue) and is_sound(step, puzzle.reef, open)
+  proved require are_open(open, puzzle.answer)
+  claim every patch in marks.crossed {
+    (old marks.crossed).has(patch) or contradicts_a_clue(puzzle, patch)
+  }
+
+  prove not step.ruled_out.has(puzzle.answer[step.demand.fish])
+  for cell in step.ruled_out { marks.cross_out(Patch { fish: step.demand.fish, cell }) }
+}
+
+// Rubbing out just the wrong cross would give the home away. So this clears the widest ring around
+// a clue that passes through it.
+fn reopen_ring(puzzle: Puzzle, edit marks: Notes, fish: Fish) -> Hint? {
+  claim every patch in marks.crossed { (old marks.crossed).has(patch) }
+
+  home = puzzle.answer[fish]
+  centers = puzzle.clues.flat_map(clue => clue.cells())
+  center = try centers.max_by(cell => puzzle.reef.ring(cell, puzzle.reef.steps(home, cell)).size)
+  steps = puzzle.reef.steps(home, center)
+  for cell in puzzle.reef.ring(center, steps) { marks.rub_out(Patch { fish, cell }) }
+  :reopened(fish, center, steps)
+}
