@@ -1,0 +1,67 @@
+import browser
+import math { pi }
+import ../rules/clues { Clue, Patch }
+import ../rules/gardens { Fish }
+import ../species { color_of, initial_of }
+import ./layout { Point, center_of, polar }
+import ./shapes { Pen, disc, ink, label, line, outline, placed }
+
+pub fn draw_clue(pen: Pen, clue: Clue) {
+  center = middle_of(clue)
+  match clue {
+    :border(near, far) => draw_border(pen, center, near, far)
+    :dispute(_, first, second) => draw_dispute(pen, center, first, second)
+    :garden(patch, size) => draw_size(pen, center, patch.fish, size)
+  }
+}
+
+pub fn middle_of(clue: Clue) -> Point {
+  cells = clue.cells()
+  center_of(cells[0]).toward(center_of(cells[cells.size - 1]), 0.5)
+}
+
+// A fence along the edge, with a lettered tab in each owner's cell.
+fn draw_border(pen: Pen, center: Point, near: Patch, far: Patch) {
+  for side in [near, far] {
+    inward = (center_of(side.cell) - center).angle()
+    placed(pen, center, inward, () => {
+      pen.begin_path()
+      pen.arc(0, -21, 8, -pi / 2.0, 0)
+      pen.arc(11, 0, 12, -pi / 2.0, pi / 2.0)
+      pen.arc(0, 21, 8, 0, pi / 2.0)
+      pen.close_path()
+      fill_token(pen, side.fish)
+    })
+
+    label(pen, initial_of(side.fish), center + polar(inward, 11.5), 14.0, ink)
+  }
+}
+
+// A disc that's split between the two fish, with an equals sign across the join.
+fn draw_dispute(pen: Pen, center: Point, first: Fish, second: Fish) {
+  for (fish, side) in [(first, pi), (second, 0.0)] {
+    pen.begin_path()
+    pen.arc(center.x, center.y, 23, side - pi / 2.0, side + pi / 2.0)
+    fill_token(pen, fish)
+    label(pen, initial_of(fish), center + polar(side, 13.5), 14.0, ink)
+  }
+
+  disc(pen, center, 7.0, ink)
+  for y in [-2.0, 2.0] {
+    line(pen, [center + Point { x: -3.2, y }, center + Point { x: 3.2, y }], 1.6, "white")
+  }
+}
+
+fn draw_size(pen: Pen, center: Point, fish: Fish, size: Size) {
+  pen.begin_path()
+  pen.round_rect(center.x - 20.0, center.y - 21.0, 40, 42, 9)
+  fill_token(pen, fish)
+  label(pen, initial_of(fish), center + Point { y: -11.0 }, 12.0, ink)
+  label(pen, "{size}", center + Point { y: 6.0 }, 21.0, ink)
+}
+
+fn fill_token(pen: Pen, fish: Fish) {
+  pen.fill_style = color_of(fish)
+  pen.fill()
+  outline(pen, 2.5, ink)
+}
