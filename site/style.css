@@ -34,6 +34,8 @@ body { background: radial-gradient(110% 90% at 35% 0%, #0d4a60, #082a3e 55%, #06
 h1 { margin: 0 auto 0 0; font-size: 1.7rem; line-height: 1.05 }
 h1 em { color: #8fe6d4; font-weight: 400; white-space: nowrap }
 
+.fish-picture { width: 3.2rem; height: 2.4rem }
+
 @media (max-width: 860px) {
   .game { grid-template: "header" "stage" "panel" "legend" 1fr / minmax(0, 1fr); padding: 0.6rem 0.4rem }
   h1 { font-size: 1.1rem }

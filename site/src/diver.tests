@@ -9,6 +9,7 @@
 //     F   # # # . . . .
 import test_tabs { BrowserTab, TestColor, css, wait }
 import ./draw/layout { Camera, Point, center_of }
+import ./rules/grid
 import ./rules/sketches { at }
 
 // Where a point of a tide pool's cell is on the canvas. `offset` is from its center.
@@ -27,3 +28,35 @@ pub fn next_frame() { wait(20ms) }
 
 pub const lemon = TestColor { r: 255, g: 225, b: 77, a: 255 }
 pub const sapphire = TestColor { r: 122, g: 167, b: 255, a: 255 }
+
+pub fn point(tab: BrowserTab, name: Str) {
+  pixel = spot(tab, name)
+  tab.point_at(css("#reef"), pixel.x, pixel.y)
+}
+
+// Presses in the first of these cells, moves straight to each of the others, and lets go.
+pub fn stroke(tab: BrowserTab, names: Str) {
+  for index, name in names.words().list() {
+    point(tab, name)
+    if index == 0 { tab.pointer_down() }
+  }
+
+  tab.pointer_up()
+}
+
+pub fn choose(tab: BrowserTab, fish: Str) { tab.click(css(".fish", showing: fish)) }
+
+pub fn cards(tab: BrowserTab) -> List<Text> { tab.texts(css(".fish small")) }
+
+// The cells whose paint passes a test, at this offset from their centers.
+pub fn cells_where(tab: BrowserTab, x: F64, y: F64, passes: fn(TestColor) -> Bool) -> Text {
+  next_frame()
+  grid.cells(7, 6)
+    .map(cell => grid.name_of(cell))
+    .filter(name => passes(color(tab, name, x, y)))
+    .join(" ")
+}
+
+pub fn darkened(tab: BrowserTab) -> Text {
+  cells_where(tab, -27.0, -16.0, paint => paint.a > 140 and paint.g < 40)
+}

@@ -1,16 +1,34 @@
 // The reef's two canvases. The scenery is painted once, and what's above it on every frame.
 import browser
-import ./draw/clue_marks { draw_clue }
 import ./draw/layout { Camera, Point }
+import ./draw/scene { Scene, draw_scene }
 import ./draw/scenery { draw_scenery }
 import ./draw/shapes { Pen }
 import ./game
+import ./pointer
 import ./rules/depths { Dive }
+
+live picture = Scene {
+  open: game.open,
+  located: game.located,
+  chosen: game.chosen,
+  cursor: pointer.cursor,
+}
 
 pub view Stage() {
   <div class="stage">
     <canvas id="scenery" aria-hidden="true" on.mount={await keep_scenery(element)}></canvas>
-    <canvas id="reef" role="img" aria-label="The reef" on.mount={await animate(element)}></canvas>
+    <canvas
+      id="reef"
+      role="img"
+      aria-label="The reef"
+      on.mount={await animate(element)}
+      on.pointerdown={pointer.press(event)}
+      on.pointermove={pointer.move(event)}
+      on.pointerup={pointer.release(event)}
+      on.pointercancel={pointer.cancel(event)}
+      on.pointerleave={pointer.leave()}
+    ></canvas>
   </div>
 }
 
@@ -32,9 +50,9 @@ fn keep_scenery(canvas: HTMLCanvasElement) {
 fn animate(canvas: HTMLCanvasElement) {
   pen = canvas.get_context("2d") else return
   loop {
-    _ = await Window.next_frame()
+    seconds = await Window.next_frame() / 1000.0
     wipe(pen)
-    for clue in game.puzzle.clues { draw_clue(pen, clue) }
+    draw_scene(pen, game.puzzle, @picture, seconds)
   }
 }
 

@@ -50,6 +50,19 @@ pub fn cell_under(depth: Depth, point: Point) -> Cell? {
   if (center_of(nearest) - point).length() <= radius { nearest } else { none }
 }
 
+// The cells that a straight line passes over, in order. A quick pointer can cross several between
+// two events.
+pub fn cells_along(depth: Depth, from: Point, to: Point) -> List<Cell> {
+  samples = ((to - from).length() / 10.0).to_int_clamped(1, 1000)
+  var found = List<Cell>()
+  for sample in 1..=samples {
+    cell = cell_under(depth, from.toward(to, F64(sample) / F64(samples))) else continue
+    if found.last() != cell { found.push(cell) }
+  }
+
+  found
+}
+
 test "a point is in the cell that's drawn around it" {
   cell = each(grid.cells(7, 6))
   expect cell_under(:pool, center_of(cell) + polar(corner_angle(each(0..6)), 48.0)) == cell

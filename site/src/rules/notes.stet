@@ -7,6 +7,8 @@ import ./reef { Reef }
 
 pub data Notes { crossed: List<Patch> = [], placed: List<Patch> = [] }
 
+pub fn Notes.is_blank(self) -> Bool { @crossed.is_empty() and @placed.is_empty() }
+
 // A fish leaves a home that's crossed out under it.
 pub fn Notes.cross_out(edit self, patch: Patch) {
   claim every other: Patch {
@@ -42,6 +44,15 @@ pub fn Notes.home_of(self, reef: Reef, fish: Fish) -> Cell? {
   }
 
   if @open_homes(reef, fish) is [only] { only } else { none }
+}
+
+pub fn Notes.located(self, puzzle: Puzzle) -> List<Patch> {
+  var found = List<Patch>()
+  for fish in 0..puzzle.fish_count() {
+    if @home_of(puzzle.reef, fish) is some(cell) { found.push(Patch { fish, cell }) }
+  }
+
+  found
 }
 
 // Every fish's home, or none while any is still hidden.

@@ -1,0 +1,35 @@
+import ../rules/gardens { Fish }
+import ../rules/grid { Cell }
+import ../rules/reef { Reef }
+import ../species { color_of }
+import ./layout { Point, center_of, corner_angle, polar }
+import ./scenery { tile_size }
+import ./shapes { Pen, disc, faded, hexagon, ink, line }
+
+// The chosen fish's ruled-out homes go dark, so that what's left stands out.
+pub fn draw_crosses(pen: Pen, reef: Reef, fish: Fish, open: [Cell]) {
+  for cell in reef.water {
+    if open.has(cell) { continue }
+    hexagon(pen, center_of(cell), tile_size, "rgb(4 24 40 / 0.62)")
+    faded(pen, 0.5, () => draw_cross(pen, center_of(cell), 9.0, color_of(fish)))
+  }
+}
+
+pub fn draw_cross(pen: Pen, center: Point, size: F64, color: Str) {
+  for arm in [Point { x: size, y: size * 0.9 }, Point { x: size * 0.85, y: -size }] {
+    line(pen, [center - arm, center + arm], 3.0, color)
+  }
+}
+
+// Each fish has its own corner of a cell, with a dot there while it could live in that cell. A fish
+// with no crosses yet gets no dots, since they would only be clutter.
+pub fn draw_dots(pen: Pen, reef: Reef, open: [List<Cell>]) {
+  for fish, homes in open {
+    if homes.size == reef.water.size or homes.size == 1 { continue }
+    for cell in homes {
+      dot = center_of(cell) + polar(corner_angle(fish), 34.0)
+      disc(pen, dot, 6.0, ink)
+      disc(pen, dot, 4.6, color_of(fish))
+    }
+  }
+}

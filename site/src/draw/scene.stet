@@ -1,0 +1,34 @@
+// Everything that's painted over the scenery, from the bottom layer up.
+import ../rules/clues { Patch }
+import ../rules/gardens { Fish }
+import ../rules/grid { Cell }
+import ../rules/puzzle { Puzzle }
+import ../species { color_of }
+import ./clue_marks { draw_clue }
+import ./fish { draw_damselfish, hovering }
+import ./layout { center_of }
+import ./pencil_marks { draw_crosses, draw_dots }
+import ./scenery { tile_size }
+import ./shapes { Pen, outline, trace_hexagon }
+
+pub data Scene {
+  // The homes that each fish has left.
+  open: List<List<Cell>>,
+  located: List<Patch>,
+  chosen: Fish,
+  cursor: Cell?,
+}
+
+pub fn draw_scene(pen: Pen, puzzle: Puzzle, scene: Scene, seconds: F64) {
+  draw_crosses(pen, puzzle.reef, scene.chosen, scene.open[scene.chosen])
+  draw_dots(pen, puzzle.reef, scene.open)
+  if scene.cursor is some(cell) {
+    trace_hexagon(pen, center_of(cell), tile_size - 1.0)
+    outline(pen, 3.0, color_of(scene.chosen))
+  }
+
+  for clue in puzzle.clues { draw_clue(pen, clue) }
+  for home in scene.located {
+    draw_damselfish(pen, home.fish, hovering(home.fish, center_of(home.cell), seconds))
+  }
+}
