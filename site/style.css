@@ -14,6 +14,9 @@
   --muted-foreground: #a2c4cc;
   --card: #0c2f42;
   --popover: #0c2f42;
+  --muted: #12394d;
+  --secondary: #17445a;
+  --accent: #1f5870;
   --border: #1f4d61;
 }
 

@@ -35,7 +35,7 @@ pub fn point(tab: BrowserTab, name: Str) {
 }
 
 // Presses in the first of these cells, moves straight to each of the others, and lets go.
-pub fn stroke(tab: BrowserTab, names: Str) {
+pub fn sweep(tab: BrowserTab, names: Str) {
   for index, name in names.words().list() {
     point(tab, name)
     if index == 0 { tab.pointer_down() }
@@ -44,7 +44,7 @@ pub fn stroke(tab: BrowserTab, names: Str) {
   tab.pointer_up()
 }
 
-pub fn choose(tab: BrowserTab, fish: Str) { tab.click(css(".fish", showing: fish)) }
+pub fn select(tab: BrowserTab, fish: Str) { tab.click(css(".fish", showing: fish)) }
 
 pub fn cards(tab: BrowserTab) -> List<Text> { tab.texts(css(".fish small")) }
 
@@ -60,3 +60,17 @@ pub fn cells_where(tab: BrowserTab, x: F64, y: F64, passes: fn(TestColor) -> Boo
 pub fn darkened(tab: BrowserTab) -> Text {
   cells_where(tab, -27.0, -16.0, paint => paint.a > 140 and paint.g < 40)
 }
+
+pub fn place(tab: BrowserTab, fish: Str, name: Str) {
+  select(tab, fish)
+  tab.click("Place")
+  sweep(tab, name)
+}
+
+pub fn solve(tab: BrowserTab) {
+  place(tab, "Lemon", "E4")
+  place(tab, "Sapphire", "D6")
+}
+
+pub fn headline(tab: BrowserTab) -> Text { tab.texts(css(".coach h2"))[0] }
+pub fn advice(tab: BrowserTab) -> Text { tab.texts(css(".coach p"))[0] }

@@ -6,10 +6,12 @@ import ./rules/gardens { Fish }
 import ./rules/generator { generate }
 import ./rules/grid { Cell }
 import ./rules/notes { Notes }
-import ./stroke { Stroke }
+import ./rules/survey { survey }
+import ./stroke { Stroke, Tool }
 
 pub var dive = Dive {}
 pub var chosen: Fish = 0
+pub var tool = Tool.pencil
 var marks = Notes {}
 var history = History<Notes>.new()
 var current_stroke: Stroke? = none
@@ -20,6 +22,16 @@ pub live puzzle = generate(@dive)
 pub live shown = @current_stroke?.draft else @marks
 pub live open = List.filled_by(@puzzle.fish_count(), fish => @shown.open_homes(@puzzle.reef, fish))
 pub live located = @shown.located(@puzzle)
+pub live is_solved = @marks.solves(@puzzle)
+
+// Clues are only judged once every fish is somewhere.
+pub live is_judged = @located.size == @puzzle.fish_count()
+pub live broken = @shown.broken_clues(@puzzle)
+
+// Gardens would get in the way of penciling, so then they wait for the last fish.
+live shows_gardens = @is_judged or @tool == :place or (@current_stroke?.is_carrying() else false)
+pub live plots = if @shows_gardens { survey(@puzzle.reef, @located) } else { [] }
+
 pub live can_undo = @history.can_undo()
 pub live can_redo = @history.can_redo()
 
@@ -28,19 +40,24 @@ pub fn choose(fish: Fish) {
   @chosen = fish
 }
 
+pub fn pick_up(next: Tool) {
+  end_stroke()
+  @tool = next
+}
+
 // Begins a stroke in this cell, or takes the current one on to it.
-pub fn touch(cell: Cell) {
-  if not @puzzle.reef.water.has(cell) { return }
+pub fn touch(cell: Cell, using: Tool) {
+  if @is_solved or not @puzzle.reef.water.has(cell) { return }
   if edit @current_stroke is some(going) {
     going.reach(cell)
   } else {
-    @current_stroke = Stroke.begin(@marks, Patch { fish: @chosen, cell })
+    @current_stroke = Stroke.begin(@marks, using, Patch { fish: @chosen, cell })
   }
 }
 
 pub fn end_stroke() {
-  finished = @current_stroke else return
-  change_to(finished.draft)
+  going = @current_stroke else return
+  change_to(going.finished())
 }
 
 pub fn cancel_stroke() { @current_stroke = none }

@@ -17,6 +17,10 @@ aside { grid-area: panel; display: flex; flex-direction: column; gap: 0.7rem; pa
 .fish[aria-pressed="true"] { border-color: currentColor; background: rgb(255 255 255 / 0.12) }
 .fish small { margin-left: auto; color: var(--muted-foreground); font-size: 0.85rem }
 
+.tools { display: flex; width: 100% }
+.tools button { flex: 1; height: 2.4rem }
+.tools button[aria-pressed="true"] { background: #d9f5f0; color: #08222f }
+
 .actions { display: flex; gap: 0.4rem }
 .actions button { height: 2.75rem; min-width: 2.75rem }
 

@@ -1,22 +1,27 @@
 // The controls beside the reef.
 import icons { Icon }
+import ./coach { Coach }
 import ./game
 import ./pictures { FishPicture }
 import ./rules/gardens { Fish }
 import ./species { color_of, name_of }
+import ./stroke { Tool }
 
 pub view Panel() {
   <aside>
     <div class="school" role="group" aria-label="Fish to find">
       for fish in 0..game.puzzle.fish_count() { <FishCard fish={fish}/> }
     </div>
+    <div class="segmented tools" role="group" aria-label="Tool">
+      <ToolButton tool={:pencil}><Icon name={icons.pencil}/>"Pencil"</ToolButton>
+      <ToolButton tool={:place}><Icon name={icons.fish}/>"Place"</ToolButton>
+    </div>
     <Actions/>
+    <Coach/>
   </aside>
 }
 
 view FishCard(fish: Fish) {
-  homes = game.open.get(fish) else return
-
   <button
     class="plain fish"
     style.color={color_of(fish)}
@@ -25,7 +30,20 @@ view FishCard(fish: Fish) {
   >
     <FishPicture fish={fish}/>
     <strong>{name_of(fish)}</strong>
-    <small>"{homes.size.with_noun("home", "homes")} left"</small>
+    <small>{progress_of(fish)}</small>
+  </button>
+}
+
+fn progress_of(fish: Fish) -> Text {
+  garden = game.plots.count(plot => plot.tenure == :owned(fish))
+  if garden > 0 { return "garden of {garden}" }
+  if game.shown.placed.any(patch => patch.fish == fish) { return "placed" }
+  "{game.shown.open_homes(game.puzzle.reef, fish).size.with_noun("home", "homes")} left"
+}
+
+view ToolButton(tool: Tool, children: view()) {
+  <button aria-pressed={game.tool == tool} disabled={game.is_solved} on.click={game.pick_up(tool)}>
+    children()
   </button>
 }
 

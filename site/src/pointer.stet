@@ -2,8 +2,9 @@
 import ./draw/layout { Camera, Point, cell_under, cells_along }
 import ./game
 import ./rules/grid { Cell }
+import ./stroke { Tool }
 
-data Press { id: Int, at: Point }
+data Press { id: Int, at: Point, tool: Tool }
 
 pub var cursor: Cell? = none
 
@@ -17,9 +18,19 @@ fn point_of(event: PointerEvent) -> Point {
 
 fn is_another_finger(event: PointerEvent) -> Bool { @held is some(first) and first.id != event.id }
 
+// The right button places a fish, whichever tool is in hand.
+fn tool_for(event: PointerEvent) -> Tool? {
+  match event.button {
+    0 => game.tool
+    2 => :place
+    else => none
+  }
+}
+
 pub fn press(event: PointerEvent) {
-  if is_another_finger(event) or event.button != 0 { return }
-  @held = Press { id: event.id, at: point_of(event) }
+  if is_another_finger(event) { return }
+  tool = tool_for(event) else return
+  @held = Press { id: event.id, at: point_of(event), tool }
   move(event)
 }
 
@@ -28,7 +39,7 @@ pub fn move(event: PointerEvent) {
   point = point_of(event)
   @cursor = cell_under(game.dive.depth, point)
   last = @held else return
-  for cell in cells_along(game.dive.depth, last.at, point) { game.touch(cell) }
+  for cell in cells_along(game.dive.depth, last.at, point) { game.touch(cell, last.tool) }
   @held = Press { ..last, at: point }
 }
 

@@ -1,23 +1,23 @@
 import test_tabs { css, open_tab }
-import ./diver { cards, cells_where, choose, darkened, lemon, point, spot, stroke }
+import ./diver { cards, cells_where, select, darkened, lemon, point, spot, sweep }
 
 with test_tabs
 
 test "a click crosses out a home for the chosen fish alone, and another rubs it out" {
   tab = open_tab("/")
-  stroke(tab, "C2")
+  sweep(tab, "C2")
   expect cards(tab) == ["30 homes left", "31 homes left"]
   expect darkened(tab) == "C2"
-  choose(tab, "Sapphire")
+  select(tab, "Sapphire")
   expect darkened(tab) == ""
-  choose(tab, "Lemon")
-  stroke(tab, "C2")
+  select(tab, "Lemon")
+  sweep(tab, "C2")
   expect cards(tab) == ["31 homes left", "31 homes left"]
 }
 
 test "a quick drag there and back crosses out all the water on its way, and is one step to undo" {
   tab = open_tab("/")
-  stroke(tab, "C1 C7 C2")
+  sweep(tab, "C1 C7 C2")
   expect darkened(tab) == "C1 C2 C3 C5 C6 C7"
   tab.click("Undo")
   expect cards(tab)[0] == "31 homes left" and tab.is_disabled("Undo")
@@ -27,20 +27,20 @@ test "a quick drag there and back crosses out all the water on its way, and is o
 
 test "dots show where a fish could still live while another is chosen" {
   tab = open_tab("/")
-  stroke(tab, "A1 A7 B7 B1 C1 C7 D7 D1 E1 E7")
-  choose(tab, "Sapphire")
+  sweep(tab, "A1 A7 B7 B1 C1 C7 D7 D1 E1 E7")
+  select(tab, "Sapphire")
   expect cells_where(tab, 0.0, -34.0, paint => paint == lemon) == "F4 F5 F6 F7"
 }
 
 test "a click on coral does nothing" {
   tab = open_tab("/")
-  stroke(tab, "C4")
+  sweep(tab, "C4")
   expect tab.is_disabled("Undo") and tab.is_disabled("Start over")
 }
 
 test "starting over can be undone" {
   tab = open_tab("/")
-  stroke(tab, "C1 C3")
+  sweep(tab, "C1 C3")
   tab.click("Start over")
   expect cards(tab)[0] == "31 homes left"
   tab.click("Undo")

@@ -11,6 +11,8 @@ import ./rules/depths { Dive }
 live picture = Scene {
   open: game.open,
   located: game.located,
+  plots: game.plots,
+  broken: if game.is_judged { game.broken } else { none },
   chosen: game.chosen,
   cursor: pointer.cursor,
 }
@@ -27,6 +29,7 @@ pub view Stage() {
       on.pointermove={pointer.move(event)}
       on.pointerup={pointer.release(event)}
       on.pointercancel={pointer.cancel(event)}
+      on.contextmenu={event.prevent_default()}
       on.pointerleave={pointer.leave()}
     ></canvas>
   </div>

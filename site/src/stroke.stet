@@ -5,22 +5,49 @@ import ./rules/gardens { Fish }
 import ./rules/grid { Cell }
 import ./rules/notes { Notes }
 
-type Mode = crossing | rubbing
+pub type Tool = pencil | place
 
-pub type Stroke { pub readonly draft: Notes, fish: Fish, mode: Mode }
+// A press on a placed fish is `holding` until it moves, since it may turn out to be a click.
+type Mode = crossing | rubbing | holding(Fish) | carrying(Fish)
 
-// The first cell decides what the whole stroke does.
-pub fn Stroke.begin(notes: Notes, start: Patch) -> Stroke {
-  mode: Mode = if notes.crossed.has(start) { :rubbing } else { :crossing }
-  var stroke = Stroke { draft: notes, fish: start.fish, mode }
+// `start` is the chosen fish, and the cell that was pressed.
+pub type Stroke { pub readonly draft: Notes, tool: Tool, start: Patch, mode: Mode }
+
+pub fn Stroke.begin(notes: Notes, tool: Tool, start: Patch) -> Stroke {
+  var stroke = Stroke { draft: notes, tool, start, mode: first_mode(notes, tool, start) }
   stroke.reach(start.cell)
   stroke
 }
 
-pub fn Stroke.reach(edit self, cell: Cell) {
-  patch = Patch { fish: @fish, cell }
-  match @mode {
-    :crossing => @draft.cross_out(patch)
-    :rubbing => @draft.rub_out(patch)
+fn first_mode(notes: Notes, tool: Tool, start: Patch) -> Mode {
+  if notes.placed.first_where(it => it.cell == start.cell) is some(placed) {
+    return :holding(placed.fish)
   }
+
+  if tool == :place { return :carrying(start.fish) }
+  if notes.crossed.has(start) { :rubbing } else { :crossing }
+}
+
+pub fn Stroke.reach(edit self, cell: Cell) {
+  if @mode is :holding(fish) and cell != @start.cell { @mode = :carrying(fish) }
+  match @mode {
+    :crossing => @draft.cross_out(Patch { ..@start, cell })
+    :rubbing => @draft.rub_out(Patch { ..@start, cell })
+    :carrying(fish) => @draft.place(Patch { fish, cell })
+    :holding(_) => return
+  }
+}
+
+pub fn Stroke.is_carrying(self) -> Bool { @mode is :carrying(_) }
+
+pub fn Stroke.finished(self) -> Notes {
+  var notes = @draft
+  :holding(fish) = @mode else return notes
+  match @tool {
+    :place => notes.lift(fish)
+    :pencil if notes.crossed.has(@start) => notes.rub_out(@start)
+    else => notes.cross_out(@start)
+  }
+
+  notes
 }

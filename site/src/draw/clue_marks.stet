@@ -15,6 +15,16 @@ pub fn draw_clue(pen: Pen, clue: Clue) {
   }
 }
 
+pub fn draw_verdict(pen: Pen, clue: Clue, is_kept: Bool) {
+  badge = middle_of(clue) + Point { x: 20.0, y: -20.0 }
+  disc(pen, badge, 10.5, if is_kept { "#5be58f" } else { "#ff5468" })
+  outline(pen, 2.0, ink)
+  placed(pen, badge, 0.0, () => {
+    pen.line_width = 2.5
+    pen.stroke(Path2D(if is_kept { "M-4.5 0L-1 4L4.5-3.5" } else { "M-4-4L4 4M4-4L-4 4" }))
+  })
+}
+
 pub fn middle_of(clue: Clue) -> Point {
   cells = clue.cells()
   center_of(cells[0]).toward(center_of(cells[cells.size - 1]), 0.5)

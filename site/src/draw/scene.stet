@@ -1,11 +1,13 @@
 // Everything that's painted over the scenery, from the bottom layer up.
-import ../rules/clues { Patch }
+import ../rules/clues { Clue, Patch }
 import ../rules/gardens { Fish }
 import ../rules/grid { Cell }
 import ../rules/puzzle { Puzzle }
+import ../rules/survey { Plot }
 import ../species { color_of }
-import ./clue_marks { draw_clue }
+import ./clue_marks { draw_clue, draw_verdict }
 import ./fish { draw_damselfish, hovering }
+import ./garden_marks { draw_plot }
 import ./layout { center_of }
 import ./pencil_marks { draw_crosses, draw_dots }
 import ./scenery { tile_size }
@@ -15,20 +17,29 @@ pub data Scene {
   // The homes that each fish has left.
   open: List<List<Cell>>,
   located: List<Patch>,
+  plots: List<Plot>,
+  // This is none until the clues can be judged.
+  broken: List<Clue>?,
   chosen: Fish,
   cursor: Cell?,
 }
 
 pub fn draw_scene(pen: Pen, puzzle: Puzzle, scene: Scene, seconds: F64) {
   draw_crosses(pen, puzzle.reef, scene.chosen, scene.open[scene.chosen])
+  for plot in scene.plots { draw_plot(pen, plot, scene.plots) }
   draw_dots(pen, puzzle.reef, scene.open)
   if scene.cursor is some(cell) {
     trace_hexagon(pen, center_of(cell), tile_size - 1.0)
     outline(pen, 3.0, color_of(scene.chosen))
   }
 
-  for clue in puzzle.clues { draw_clue(pen, clue) }
   for home in scene.located {
     draw_damselfish(pen, home.fish, hovering(home.fish, center_of(home.cell), seconds))
+  }
+
+  // Clues go on top, so that no fish can hide one.
+  for clue in puzzle.clues { draw_clue(pen, clue) }
+  if scene.broken is some(broken) {
+    for clue in puzzle.clues { draw_verdict(pen, clue, not broken.has(clue)) }
   }
 }

@@ -1,5 +1,5 @@
 // What the player has marked on a reef.
-import ./clues { Patch, fits }
+import ./clues { Clue, Patch, fits }
 import ./gardens { Fish }
 import ./grid { Cell }
 import ./puzzle { Puzzle }
@@ -67,6 +67,11 @@ pub fn Notes.homes(self, puzzle: Puzzle) -> List<Cell>? {
   var found = List<Cell>()
   for fish in 0..puzzle.fish_count() { found.push(try @home_of(puzzle.reef, fish)) }
   found
+}
+
+pub fn Notes.broken_clues(self, puzzle: Puzzle) -> List<Clue> {
+  homes = @homes(puzzle) else return []
+  puzzle.clues.filter(clue => not clue.holds(puzzle.reef, homes))
 }
 
 // The player is judged by the clues, which comes to the same as having found the answer.

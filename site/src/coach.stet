@@ -1,0 +1,53 @@
+// The box that says what's going on, and what to try next.
+import ./game
+import ./rules/clues { Clue }
+import ./species { name_of }
+import ./words { describe }
+
+data Advice { title: Text, detail: Text }
+
+live advice = current_advice()
+
+fn current_advice() -> Advice {
+  if game.is_solved {
+    return Advice {
+      title: "Every fish is home!",
+      detail: "Watch each one chase the grazers out of its garden.",
+    }
+  }
+
+  if not game.broken.is_empty() { return about_broken(game.broken) }
+  about_tool(name_of(game.chosen))
+}
+
+fn about_broken(broken: [Clue]) -> Advice {
+  total = game.puzzle.clues.size
+  Advice {
+    title: "That fits {total - broken.size} of the {total} clues",
+    detail: "Look again at {describe(broken[0])}. Drag a fish, and watch the borders move.",
+  }
+}
+
+fn about_tool(name: Str) -> Advice {
+  match game.tool {
+    :pencil if game.open[game.chosen].is_empty() => Advice {
+      title: "{name} has nowhere left to live",
+      detail: "Click a cross to rub it out.",
+    }
+    :pencil => Advice {
+      title: "Where can’t {name} live?",
+      detail: "Each cell belongs to the fish that can swim there in the fewest steps. Click or drag over the homes that would break a clue, until only one is left.",
+    }
+    :place => Advice {
+      title: "Try a home for {name}",
+      detail: "Click a cell, and see how the gardens would grow. Drag a fish to move it, or click it to take it back.",
+    }
+  }
+}
+
+pub view Coach() {
+  <div class="coach" class.solved={game.is_solved} role="status">
+    <h2>{@advice.title}</h2>
+    <p>{@advice.detail}</p>
+  </div>
+}

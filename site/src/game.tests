@@ -1,0 +1,87 @@
+import test_tabs { TestColor, css, open_tab }
+import ./diver {
+  advice, cards, cells_where, select, color, headline, lemon, next_frame, place, point, sapphire,
+  solve, sweep,
+}
+
+with test_tabs
+
+fn is_tint_of(paint: TestColor, fish: TestColor) -> Bool {
+  85 < paint.a < 100 and (paint.r - fish.r).abs() < 6 and (paint.b - fish.b).abs() < 6
+}
+
+test "placed fish divide the reef around the coral, and ties go to neither" {
+  tab = open_tab("/")
+  place(tab, "Lemon", "C3")
+  place(tab, "Sapphire", "C5")
+  expect cells_where(tab, 0.0, 36.0, paint => is_tint_of(paint, lemon))
+    == "A1 A2 A3 B1 B2 C1 C2 C3 D2 E2 E3"
+  expect cards(tab) == ["garden of 11", "garden of 20"]
+
+  // With Sapphire in B4, they tie for A3 at two steps, E4 at three and F4 at four.
+  sweep(tab, "C5 B4")
+  expect cells_where(tab, 0.0, 36.0, paint => is_tint_of(paint, sapphire))
+    == "A4 A6 A7 B4 B7 C5 C6 C7 D4 D5 D6 D7 E5 E6 E7 F5 F6 F7"
+  expect cards(tab) == ["garden of 10", "garden of 18"]
+  expect color(tab, "B4", 0.0, -2.0) == sapphire
+}
+
+test "with every fish placed, each clue is marked as kept or broken" {
+  tab = open_tab("/")
+  place(tab, "Lemon", "D4")
+  place(tab, "Sapphire", "D5")
+  expect headline(tab) == "That fits 3 of the 4 clues"
+
+  // E5 touches both fish, so it's disputed where the clue gives it to Lemon.
+  expect advice(tab).starts_with("Look again at the border between Lemon and Sapphire.")
+  next_frame()
+  (kept, wrong) = (color(tab, "A3", 20.0, -27.0), color(tab, "E6", -23.3, -27.0))
+  expect kept.g > kept.r and wrong.r > wrong.g
+}
+
+test "placing every fish at home solves the reef, which then takes no more marks" {
+  tab = open_tab("/")
+  solve(tab)
+  sweep(tab, "E4 E2")
+  expect headline(tab) == "Every fish is home!"
+  expect cards(tab) == ["garden of 14", "garden of 12"]
+}
+
+test "penciling alone solves the reef" {
+  tab = open_tab("/")
+  sweep(tab, "A1 A7 B7 B1 C1 C7 D7 D2 E2 E3 F3 F7 E7 E5")
+  expect cards(tab) == ["1 home left", "31 homes left"]
+  select(tab, "Sapphire")
+  sweep(tab, "A1 A7 B7 B1 C1 C7 D7 E7 F7 F2 E2 E6 D5 D2")
+  expect headline(tab) == "Every fish is home!"
+}
+
+test "carrying a fish over its home doesn't solve the reef" {
+  tab = open_tab("/")
+  place(tab, "Lemon", "E4")
+  place(tab, "Sapphire", "D4 D6 D7")
+  expect headline(tab).starts_with("That fits")
+}
+
+test "a click takes a placed fish back" {
+  tab = open_tab("/")
+  place(tab, "Lemon", "C3")
+  expect cards(tab)[0] == "garden of 31"
+  sweep(tab, "C3")
+  expect cards(tab)[0] == "31 homes left"
+}
+
+test "with the pencil, a right click places a fish, and a click marks the cell under it" {
+  tab = open_tab("/")
+  point(tab, "C3")
+  tab.right_click(css("#reef"))
+  select(tab, "Sapphire")
+  sweep(tab, "C3")
+  expect cards(tab) == ["placed", "30 homes left"]
+}
+
+test "crossing out every home is pointed out" {
+  tab = open_tab("/")
+  sweep(tab, "A1 A7 B7 B1 C1 C7 D7 D1 E1 E7 F7 F4")
+  expect headline(tab) == "Lemon has nowhere left to live"
+}
