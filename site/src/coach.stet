@@ -1,8 +1,9 @@
 // The box that says what's going on, and what to try next.
 import ./game
+import ./pointer
 import ./rules/clues { Clue }
 import ./species { name_of }
-import ./words { describe }
+import ./words { describe, meaning }
 
 data Advice { title: Text, detail: Text }
 
@@ -16,7 +17,7 @@ fn current_advice() -> Advice {
     }
   }
 
-  if not game.broken.is_empty() { return about_broken(game.broken) }
+  if game.tool != :measure and not game.broken.is_empty() { return about_broken(game.broken) }
   about_tool(name_of(game.chosen))
 }
 
@@ -42,12 +43,33 @@ fn about_tool(name: Str) -> Advice {
       title: "Try a home for {name}",
       detail: "Click a cell, and see how the gardens would grow. Drag a fish to move it, or click it to take it back.",
     }
+    :measure => about_measuring()
   }
+}
+
+fn about_measuring() -> Advice {
+  var words = Advice {
+    title: "How far is it?",
+    detail: "Click a cell to count the steps from it, around the coral. The rings stay while you pencil.",
+  }
+
+  center = game.measured else return words
+  if pointer.cursor is some(cell) and cell != center and game.puzzle.reef.water.has(cell) {
+    words.title =
+      "{game.puzzle.reef.steps(cell, center).with_noun("step", "steps")} from the center"
+  }
+
+  here = game.puzzle.clues.filter(clue => clue.cells().has(center))
+  if not here.is_empty() { words.detail = here.map(clue => meaning(clue)).join(" ") }
+  words
 }
 
 pub view Coach() {
   <div class="coach" class.solved={game.is_solved} role="status">
     <h2>{@advice.title}</h2>
     <p>{@advice.detail}</p>
+    if game.overlay is not none {
+      <button class="link" on.click={game.hide_rings()}>"Hide rings"</button>
+    }
   </div>
 }

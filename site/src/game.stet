@@ -1,5 +1,6 @@
 // The dive that's being played, and every change that the player can make to it.
 import extra/undo { History }
+import ./lesson { Lesson, measuring }
 import ./rules/clues { Patch }
 import ./rules/depths { Dive }
 import ./rules/gardens { Fish }
@@ -12,6 +13,7 @@ import ./stroke { Stroke, Tool }
 pub var dive = Dive {}
 pub var chosen: Fish = 0
 pub var tool = Tool.pencil
+pub var measured: Cell? = none
 var marks = Notes {}
 var history = History<Notes>.new()
 var current_stroke: Stroke? = none
@@ -32,6 +34,8 @@ pub live broken = @shown.broken_clues(@puzzle)
 live shows_gardens = @is_judged or @tool == :place or (@current_stroke?.is_carrying() else false)
 pub live plots = if @shows_gardens { survey(@puzzle.reef, @located) } else { [] }
 
+pub live overlay: Lesson? = @measured.map(cell => measuring(@puzzle.reef, cell))
+
 pub live can_undo = @history.can_undo()
 pub live can_redo = @history.can_redo()
 
@@ -48,7 +52,9 @@ pub fn pick_up(next: Tool) {
 // Begins a stroke in this cell, or takes the current one on to it.
 pub fn touch(cell: Cell, using: Tool) {
   if @is_solved or not @puzzle.reef.water.has(cell) { return }
-  if edit @current_stroke is some(going) {
+  if using == :measure {
+    @measured = cell
+  } else if edit @current_stroke is some(going) {
     going.reach(cell)
   } else {
     @current_stroke = Stroke.begin(@marks, using, Patch { fish: @chosen, cell })
@@ -62,11 +68,17 @@ pub fn end_stroke() {
 
 pub fn cancel_stroke() { @current_stroke = none }
 
-pub fn start_over() { change_to(Notes {}) }
+pub fn hide_rings() { @measured = none }
+
+pub fn start_over() {
+  hide_rings()
+  change_to(Notes {})
+}
 
 fn change_to(take next: Notes) {
   cancel_stroke()
   @history.change(edit @marks, it => it = copy next)
+  if @is_solved { hide_rings() }
 }
 
 pub fn step_back() {

@@ -1,4 +1,4 @@
-import test_tabs { TestColor, css, open_tab }
+import test_tabs { TestColor, css, open_tab, wait }
 import ./diver {
   advice, cards, cells_where, select, color, headline, lemon, next_frame, place, point, sapphire,
   solve, sweep,
@@ -84,4 +84,29 @@ test "crossing out every home is pointed out" {
   tab = open_tab("/")
   sweep(tab, "A1 A7 B7 B1 C1 C7 D7 D1 E1 E7 F7 F4")
   expect headline(tab) == "Lemon has nowhere left to live"
+}
+
+test "measuring spreads rings around the coral, which stay while penciling" {
+  tab = open_tab("/")
+  tab.click("Measure")
+  sweep(tab, "C3")
+  expect tab.is_disabled("Undo")
+  point(tab, "C5")
+  expect headline(tab) == "5 steps from the center"
+  tab.click("Pencil")
+  sweep(tab, "A1")
+  wait(2s)
+
+  // B2 and C2 are both on the first ring, but B2 and B1 are on different ones.
+  expect color(tab, "B2", -21.6, 37.5).a > 50 and color(tab, "B2", -43.3, 0.0).a == 0
+  tab.click("Hide rings")
+  next_frame()
+  expect color(tab, "B2", -21.6, 37.5).a == 0
+}
+
+test "measuring from a clue says what it means" {
+  tab = open_tab("/")
+  tab.click("Measure")
+  sweep(tab, "A7")
+  expect advice(tab) == "This cell is one of the 12 in Sapphire’s garden."
 }

@@ -15,6 +15,7 @@ pub view Panel() {
     <div class="segmented tools" role="group" aria-label="Tool">
       <ToolButton tool={:pencil}><Icon name={icons.pencil}/>"Pencil"</ToolButton>
       <ToolButton tool={:place}><Icon name={icons.fish}/>"Place"</ToolButton>
+      <ToolButton tool={:measure}><Icon name={icons.radar}/>"Measure"</ToolButton>
     </div>
     <Actions/>
     <Coach/>

@@ -13,8 +13,18 @@ live picture = Scene {
   located: game.located,
   plots: game.plots,
   broken: if game.is_judged { game.broken } else { none },
+  lesson: game.overlay,
   chosen: game.chosen,
   cursor: pointer.cursor,
+}
+
+// The time of the first frame that showed the current rings.
+var began_at: F64? = none
+
+task rewind {
+  restart on game.overlay
+
+  @began_at = none
 }
 
 pub view Stage() {
@@ -54,8 +64,10 @@ fn animate(canvas: HTMLCanvasElement) {
   pen = canvas.get_context("2d") else return
   loop {
     seconds = await Window.next_frame() / 1000.0
+    start = @began_at else seconds
+    @began_at = start
     wipe(pen)
-    draw_scene(pen, game.puzzle, @picture, seconds)
+    draw_scene(pen, game.puzzle, @picture, seconds, seconds - start)
   }
 }
 

@@ -5,7 +5,7 @@ import ./rules/gardens { Fish }
 import ./rules/grid { Cell }
 import ./rules/notes { Notes }
 
-pub type Tool = pencil | place
+pub type Tool = pencil | place | measure
 
 // A press on a placed fish is `holding` until it moves, since it may turn out to be a click.
 type Mode = crossing | rubbing | holding(Fish) | carrying(Fish)

@@ -1,4 +1,5 @@
 // Everything that's painted over the scenery, from the bottom layer up.
+import ../lesson { Lesson }
 import ../rules/clues { Clue, Patch }
 import ../rules/gardens { Fish }
 import ../rules/grid { Cell }
@@ -10,6 +11,7 @@ import ./fish { draw_damselfish, hovering }
 import ./garden_marks { draw_plot }
 import ./layout { center_of }
 import ./pencil_marks { draw_crosses, draw_dots }
+import ./rings { draw_counts, draw_rings }
 import ./scenery { tile_size }
 import ./shapes { Pen, outline, trace_hexagon }
 
@@ -20,13 +22,16 @@ pub data Scene {
   plots: List<Plot>,
   // This is none until the clues can be judged.
   broken: List<Clue>?,
+  lesson: Lesson?,
   chosen: Fish,
   cursor: Cell?,
 }
 
-pub fn draw_scene(pen: Pen, puzzle: Puzzle, scene: Scene, seconds: F64) {
+// `seconds` keeps time for the fish, and `age` is how long the lesson has been showing.
+pub fn draw_scene(pen: Pen, puzzle: Puzzle, scene: Scene, seconds: F64, age: F64) {
   draw_crosses(pen, puzzle.reef, scene.chosen, scene.open[scene.chosen])
   for plot in scene.plots { draw_plot(pen, plot, scene.plots) }
+  if scene.lesson is some(lesson) { draw_rings(pen, puzzle.reef, lesson, age) }
   draw_dots(pen, puzzle.reef, scene.open)
   if scene.cursor is some(cell) {
     trace_hexagon(pen, center_of(cell), tile_size - 1.0)
@@ -42,4 +47,14 @@ pub fn draw_scene(pen: Pen, puzzle: Puzzle, scene: Scene, seconds: F64) {
   if scene.broken is some(broken) {
     for clue in puzzle.clues { draw_verdict(pen, clue, not broken.has(clue)) }
   }
+
+  if scene.lesson is some(lesson) {
+    draw_counts(pen, puzzle.reef, lesson.counts, covered_cells(puzzle.clues, scene.located), age)
+  }
+}
+
+// The cells that have something drawn in their middle.
+fn covered_cells(shown: [Clue], located: [Patch]) -> List<Cell> {
+  tokens = shown.filter(clue => clue is not :border(_, _))
+  tokens.flat_map(clue => clue.cells()) + located.map(home => home.cell)
 }

@@ -1,0 +1,71 @@
+// Distance rings. Throughout, `age` is the seconds since they began to spread.
+import browser
+import ../lesson { Count, Lesson }
+import ../rules/grid { Cell, touches }
+import ../rules/reef { Reef }
+import ./layout { Point, center_of }
+import ./scenery { tile_size }
+import ./shapes { Pen, disc, faded, hexagon, ink, label, outline, trace_hexagon }
+
+const steps_a_second = 8.0
+
+// Goes from 0 to 1 as the wave passes this distance.
+fn arrival(steps: Int, age: F64) -> F64 {
+  (age * steps_a_second - F64(steps) + 0.5).clamp(0.0, 1.0)
+}
+
+// Is 1 while the wave is at this distance, and fades behind it.
+fn swell(steps: Int, age: F64) -> F64 {
+  since_wave = age - F64(steps) / steps_a_second
+  max(0.0, min(since_wave * 12.0, 1.15 - since_wave * 1.8))
+}
+
+pub fn draw_rings(pen: Pen, reef: Reef, lesson: Lesson, age: F64) {
+  trace_hexagon(pen, center_of(lesson.center), tile_size - 4.0)
+  outline(pen, 4.0, lesson.color)
+  for steps in 0..reef.water.size {
+    ring = reef.ring(lesson.center, steps)
+    if ring.is_empty() { break }
+    faded(pen, arrival(steps, age), () => draw_ring(pen, ring, lesson.color, swell(steps, age)))
+  }
+}
+
+fn draw_ring(pen: Pen, ring: [Cell], color: Str, glow: F64) {
+  faded(pen, 0.35 * glow, () => {
+    for cell in ring { hexagon(pen, center_of(cell), tile_size, color) }
+  })
+
+  // It's all one path, so that the joins aren't painted twice. Each cell also gets a tiny line
+  // to itself, so that one with no neighbor on the ring still shows as a dot.
+  pen.begin_path()
+  for cell in ring {
+    from = center_of(cell)
+    for other in ring.filter(it => it == cell or (it < cell and touches(it, cell))) {
+      pen.move_to(from.x, from.y)
+      pen.line_to(center_of(other).x + 0.01, center_of(other).y)
+    }
+  }
+
+  faded(pen, 0.26 + 0.5 * glow, () => outline(pen, 7.0 + 7.0 * glow, color))
+}
+
+// A cell's numbers sit side by side. They move down in a cell that's `covered` by a fish or a clue.
+pub fn draw_counts(pen: Pen, reef: Reef, counts: [Count], covered: [Cell], age: F64) {
+  for cell in reef.water {
+    here = counts.filter(count => count.cell == cell)
+    for index, count in here {
+      offset = Point {
+        x: F64(2 * index + 1 - here.size) * 14.0,
+        y: if covered.has(cell) { 31.0 } else { 0.0 },
+      }
+
+      faded(pen, arrival(count.steps, age), () => draw_count(pen, center_of(cell) + offset, count))
+    }
+  }
+}
+
+fn draw_count(pen: Pen, center: Point, count: Count) {
+  disc(pen, center, 14.0, ink)
+  outline(pen, 1.5, count.color)
+  label(pen, "{count.steps}", center, if count.steps < 10 { 19.0 } else { 16.0 }, count.color)
+}
