@@ -3,13 +3,12 @@ import ./game
 import ./pointer
 import ./rules/clues { Clue }
 import ./species { name_of }
-import ./words { describe, meaning }
-
-data Advice { title: Text, detail: Text }
+import ./words { Advice, describe, explain, meaning }
 
 live advice = current_advice()
 
 fn current_advice() -> Advice {
+  if game.hint is some(hint) { return explain(game.puzzle.reef, hint) }
   if game.is_solved {
     return Advice {
       title: "Every fish is home!",
@@ -65,7 +64,7 @@ fn about_measuring() -> Advice {
 }
 
 pub view Coach() {
-  <div class="coach" class.solved={game.is_solved} role="status">
+  <div class="coach" class.solved={game.is_celebrating} role="status">
     <h2>{@advice.title}</h2>
     <p>{@advice.detail}</p>
     if game.overlay is not none {

@@ -1,11 +1,12 @@
 // The dive that's being played, and every change that the player can make to it.
 import extra/undo { History }
-import ./lesson { Lesson, measuring }
+import ./lesson { Lesson, illustrating, measuring }
 import ./rules/clues { Patch }
 import ./rules/depths { Dive }
 import ./rules/gardens { Fish }
 import ./rules/generator { generate }
 import ./rules/grid { Cell }
+import ./rules/hints { Hint, give_hint }
 import ./rules/notes { Notes }
 import ./rules/survey { survey }
 import ./stroke { Stroke, Tool }
@@ -14,6 +15,7 @@ pub var dive = Dive {}
 pub var chosen: Fish = 0
 pub var tool = Tool.pencil
 pub var measured: Cell? = none
+pub var hint: Hint? = none
 var marks = Notes {}
 var history = History<Notes>.new()
 var current_stroke: Stroke? = none
@@ -26,32 +28,41 @@ pub live open = List.filled_by(@puzzle.fish_count(), fish => @shown.open_homes(@
 pub live located = @shown.located(@puzzle)
 pub live is_solved = @marks.solves(@puzzle)
 
+// If a hint finds the last fish, the ending waits until that has been read.
+pub live is_celebrating = @is_solved and @hint is none
+
 // Clues are only judged once every fish is somewhere.
 pub live is_judged = @located.size == @puzzle.fish_count()
 pub live broken = @shown.broken_clues(@puzzle)
 
 // Gardens would get in the way of penciling, so then they wait for the last fish.
 live shows_gardens = @is_judged or @tool == :place or (@current_stroke?.is_carrying() else false)
-pub live plots = if @shows_gardens { survey(@puzzle.reef, @located) } else { [] }
+pub live plots = if @shows_gardens and @hint is none { survey(@puzzle.reef, @located) } else { [] }
 
-pub live overlay: Lesson? = @measured.map(cell => measuring(@puzzle.reef, cell))
+pub live overlay: Lesson? = match @hint {
+  some(given) => illustrating(@puzzle.reef, given)
+  none => @measured.map(cell => measuring(@puzzle.reef, cell))
+}
 
 pub live can_undo = @history.can_undo()
 pub live can_redo = @history.can_redo()
 
 pub fn choose(fish: Fish) {
   end_stroke()
+  @hint = none
   @chosen = fish
 }
 
 pub fn pick_up(next: Tool) {
   end_stroke()
+  @hint = none
   @tool = next
 }
 
 // Begins a stroke in this cell, or takes the current one on to it.
 pub fn touch(cell: Cell, using: Tool) {
   if @is_solved or not @puzzle.reef.water.has(cell) { return }
+  @hint = none
   if using == :measure {
     @measured = cell
   } else if edit @current_stroke is some(going) {
@@ -68,7 +79,20 @@ pub fn end_stroke() {
 
 pub fn cancel_stroke() { @current_stroke = none }
 
-pub fn hide_rings() { @measured = none }
+pub fn ask_for_hint() {
+  end_stroke()
+  hide_rings()
+  var next = @marks
+  given = give_hint(@puzzle, edit next) else return
+  change_to(next)
+  @chosen = given.fish()
+  @hint = given
+}
+
+pub fn hide_rings() {
+  @measured = none
+  @hint = none
+}
 
 pub fn start_over() {
   hide_rings()
@@ -76,17 +100,23 @@ pub fn start_over() {
 }
 
 fn change_to(take next: Notes) {
-  cancel_stroke()
   @history.change(edit @marks, it => it = copy next)
-  if @is_solved { hide_rings() }
+  after_change()
 }
 
 pub fn step_back() {
-  cancel_stroke()
   @history.undo(edit @marks)
+  after_change()
 }
 
 pub fn step_forward() {
-  cancel_stroke()
   @history.redo(edit @marks)
+  after_change()
+}
+
+// A stroke or a hint that was based on the old marks no longer applies.
+fn after_change() {
+  cancel_stroke()
+  @hint = none
+  if @is_solved { hide_rings() }
 }

@@ -1,16 +1,75 @@
-// What's laid over the reef to show a measurement.
+// What's laid over the reef to show a measurement, or the reason for a hint.
+import ./rules/clues { Clue, Patch }
+import ./rules/deduction { Deduction }
+import ./rules/demands { largest_garden, smallest_garden }
 import ./rules/grid { Cell }
+import ./rules/hints { Hint }
 import ./rules/reef { Reef }
+import ./species { color_of }
 
 // A number that's shown on a cell.
 pub data Count { cell: Cell, steps: Int, color: Literal }
 
-// Distance rings spread out from `center`.
-pub data Lesson { center: Cell, color: Literal, counts: List<Count> }
+pub data Lesson {
+  // Distance rings spread out from here.
+  center: Cell,
+  color: Literal,
+  counts: List<Count> = [],
+  clue: Clue? = none,
+  // The homes that have just been ruled out.
+  struck: List<Cell> = [],
+  // The cells of a garden that's being counted.
+  shaded: List<Cell> = [],
+}
 
 pub fn measuring(reef: Reef, center: Cell) -> Lesson {
   color: Literal = "#c9fbf1"
   Lesson { center, color, counts: counts_to(reef, center, reef.water, color) }
+}
+
+pub fn illustrating(reef: Reef, hint: Hint) -> Lesson? {
+  color = color_of(hint.fish())
+  match hint {
+    :ruled_out(step, open) => ruling_out(reef, step, open)
+    :reopened(_, center, steps) => Lesson {
+      center,
+      color,
+      counts: counts_to(reef, center, reef.ring(center, steps), color),
+    }
+    :lifted(_) => none
+  }
+}
+
+fn ruling_out(reef: Reef, step: Deduction, open: [List<Cell>]) -> Lesson {
+  (fish, cell, example) = (step.demand.fish, step.demand.cell, step.ruled_out[0])
+  base = Lesson { center: cell, color: color_of(fish), clue: step.clue, struck: step.ruled_out }
+  own = swims_to(reef, open, Patch { fish, cell })
+  match step.demand.need {
+    :own_side(across) => Lesson {
+      ..base,
+      counts: own + counts_to(reef, across.cell, step.ruled_out, color_of(across.fish)),
+    }
+    :level_with(rival) => Lesson { ..base, counts: own + swims_to(reef, open, rival) }
+    :ahead_of(rival) | :behind(rival) => Lesson {
+      ..base,
+      counts: own + swims_to(reef, open, Patch { fish: rival, cell }),
+    }
+    :at_most(_) => Lesson {
+      ..base,
+      center: example,
+      shaded: smallest_garden(reef, open, fish, example),
+    }
+    :at_least(_) => Lesson {
+      ..base,
+      center: example,
+      shaded: largest_garden(reef, open, fish, example),
+    }
+  }
+}
+
+// The steps to a patch's cell from each home that its fish has left.
+fn swims_to(reef: Reef, open: [List<Cell>], goal: Patch) -> List<Count> {
+  counts_to(reef, goal.cell, open[goal.fish], color_of(goal.fish))
 }
 
 fn counts_to(reef: Reef, center: Cell, cells: [Cell], color: Literal) -> List<Count> {

@@ -22,6 +22,7 @@ aside { grid-area: panel; display: flex; flex-direction: column; gap: 0.7rem; pa
 .tools button[aria-pressed="true"] { background: #d9f5f0; color: #08222f }
 
 .actions { display: flex; gap: 0.4rem }
+.actions .primary { flex: 1 }
 .actions button { height: 2.75rem; min-width: 2.75rem }
 
 @media (max-width: 860px) {

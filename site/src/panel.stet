@@ -50,6 +50,13 @@ view ToolButton(tool: Tool, children: view()) {
 
 view Actions() {
   <div class="actions">
+    <button class="primary" disabled={game.is_celebrating} on.click={game.ask_for_hint()}>
+      if game.is_solved and not game.is_celebrating {
+        <Icon name={icons.check}/>"Finish"
+      } else {
+        <Icon name={icons.lightbulb}/>"Hint"
+      }
+    </button>
     <button
       class="icon"
       aria-label="Undo"

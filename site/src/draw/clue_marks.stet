@@ -15,6 +15,12 @@ pub fn draw_clue(pen: Pen, clue: Clue) {
   }
 }
 
+// A pulsing halo for the clue that a hint is about.
+pub fn draw_spotlight(pen: Pen, clue: Clue, seconds: F64) {
+  disc(pen, middle_of(clue), 34.0 + 2.0 * (seconds * 4.0).sin(), "rgb(255 255 255 / 0.35)")
+  outline(pen, 2.0, "white")
+}
+
 pub fn draw_verdict(pen: Pen, clue: Clue, is_kept: Bool) {
   badge = middle_of(clue) + Point { x: 20.0, y: -20.0 }
   disc(pen, badge, 10.5, if is_kept { "#5be58f" } else { "#ff5468" })

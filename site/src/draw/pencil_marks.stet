@@ -11,12 +11,12 @@ pub fn draw_crosses(pen: Pen, reef: Reef, fish: Fish, open: [Cell]) {
   for cell in reef.water {
     if open.has(cell) { continue }
     hexagon(pen, center_of(cell), tile_size, "rgb(4 24 40 / 0.62)")
-    faded(pen, 0.5, () => draw_cross(pen, center_of(cell), 9.0, color_of(fish)))
+    faded(pen, 0.5, () => draw_cross(pen, center_of(cell), color_of(fish)))
   }
 }
 
-pub fn draw_cross(pen: Pen, center: Point, size: F64, color: Str) {
-  for arm in [Point { x: size, y: size * 0.9 }, Point { x: size * 0.85, y: -size }] {
+fn draw_cross(pen: Pen, center: Point, color: Str) {
+  for arm in [Point { x: 9.0, y: 8.0 }, Point { x: 7.5, y: -9.0 }] {
     line(pen, [center - arm, center + arm], 3.0, color)
   }
 }

@@ -21,12 +21,33 @@ fn swell(steps: Int, age: F64) -> F64 {
 }
 
 pub fn draw_rings(pen: Pen, reef: Reef, lesson: Lesson, age: F64) {
+  for cell in reef.water {
+    faded(pen, arrival(reef.steps(cell, lesson.center), age), () => draw_finding(pen, cell, lesson))
+  }
+
   trace_hexagon(pen, center_of(lesson.center), tile_size - 4.0)
   outline(pen, 4.0, lesson.color)
   for steps in 0..reef.water.size {
     ring = reef.ring(lesson.center, steps)
     if ring.is_empty() { break }
     faded(pen, arrival(steps, age), () => draw_ring(pen, ring, lesson.color, swell(steps, age)))
+  }
+}
+
+fn draw_finding(pen: Pen, cell: Cell, lesson: Lesson) {
+  center = center_of(cell)
+  if lesson.shaded.has(cell) {
+    faded(pen, 0.45, () => hexagon(pen, center, tile_size, lesson.color))
+  }
+
+  if lesson.struck.has(cell) {
+    // The red is inset where there's shading, so that both can be seen.
+    hexagon(
+      pen,
+      center,
+      if lesson.shaded.has(cell) { 33.0 } else { tile_size },
+      "rgb(150 32 58 / 0.62)",
+    )
   }
 }
 
@@ -53,19 +74,30 @@ fn draw_ring(pen: Pen, ring: [Cell], color: Str, glow: F64) {
 pub fn draw_counts(pen: Pen, reef: Reef, counts: [Count], covered: [Cell], age: F64) {
   for cell in reef.water {
     here = counts.filter(count => count.cell == cell)
+    size = if here.size == 1 { 14.0 } else { 11.0 }
     for index, count in here {
       offset = Point {
-        x: F64(2 * index + 1 - here.size) * 14.0,
+        x: F64(2 * index + 1 - here.size) * size,
         y: if covered.has(cell) { 31.0 } else { 0.0 },
       }
 
-      faded(pen, arrival(count.steps, age), () => draw_count(pen, center_of(cell) + offset, count))
+      faded(
+        pen,
+        arrival(count.steps, age),
+        () => draw_count(pen, center_of(cell) + offset, size, count),
+      )
     }
   }
 }
 
-fn draw_count(pen: Pen, center: Point, count: Count) {
-  disc(pen, center, 14.0, ink)
+fn draw_count(pen: Pen, center: Point, size: F64, count: Count) {
+  disc(pen, center, size, ink)
   outline(pen, 1.5, count.color)
-  label(pen, "{count.steps}", center, if count.steps < 10 { 19.0 } else { 16.0 }, count.color)
+  label(
+    pen,
+    "{count.steps}",
+    center,
+    size * (if count.steps < 10 { 1.35 } else { 1.15 }),
+    count.color,
+  )
 }

@@ -6,7 +6,7 @@ import ../rules/grid { Cell }
 import ../rules/puzzle { Puzzle }
 import ../rules/survey { Plot }
 import ../species { color_of }
-import ./clue_marks { draw_clue, draw_verdict }
+import ./clue_marks { draw_clue, draw_spotlight, draw_verdict }
 import ./fish { draw_damselfish, hovering }
 import ./garden_marks { draw_plot }
 import ./layout { center_of }
@@ -41,6 +41,8 @@ pub fn draw_scene(pen: Pen, puzzle: Puzzle, scene: Scene, seconds: F64, age: F64
   for home in scene.located {
     draw_damselfish(pen, home.fish, hovering(home.fish, center_of(home.cell), seconds))
   }
+
+  if scene.lesson?.clue is some(clue) { draw_spotlight(pen, clue, seconds) }
 
   // Clues go on top, so that no fish can hide one.
   for clue in puzzle.clues { draw_clue(pen, clue) }

@@ -14,7 +14,7 @@ pub data Demand { fish: Fish, cell: Cell, need: Need }
 
 pub type Need =
   // It reaches its own side of a border before the cell across it.
-  | own_side(across: Cell)
+  | own_side(across: Patch)
   // It takes as many steps as the rival takes to the rival's cell.
   | level_with(rival: Patch)
   | ahead_of(rival: Fish)
@@ -26,7 +26,7 @@ pub spec fn is_met(demand: Demand, reef: Reef, homes: [Cell]) -> Bool {
   home = homes.get(demand.fish) else return false
   steps = reef.steps(home, demand.cell)
   match demand.need {
-    :own_side(across) => steps < reef.steps(home, across)
+    :own_side(across) => steps < reef.steps(home, across.cell)
     :level_with(rival) =>
       rival.fish < homes.size and steps == reef.steps(homes[rival.fish], rival.cell)
     :ahead_of(rival) => rival < homes.size and steps < reef.steps(homes[rival], demand.cell)
@@ -55,7 +55,7 @@ fn on(patch: Patch, need: Need) -> Demand { Demand { fish: patch.fish, cell: pat
 // Each fish is the same number of steps from its own side. If either were nearer, it would win or
 // tie the cell across the border too.
 fn border_demands(own: Patch, across: Patch, fish_count: Size) -> List<Demand> {
-  [on(own, :own_side(across.cell))] + tie_demands(own, across, fish_count)
+  [on(own, :own_side(across))] + tie_demands(own, across, fish_count)
 }
 
 fn tie_demands(own: Patch, rival: Patch, fish_count: Size) -> List<Demand> {
@@ -106,7 +106,7 @@ pub proof fn demands_follow(clue: Clue, reef: Reef, homes: [Cell]) {
 pub fn Demand.allows(self, reef: Reef, open: [List<Cell>], home: Cell) -> Bool {
   steps = reef.steps(home, @cell)
   match @need {
-    :own_side(across) => steps < reef.steps(home, across)
+    :own_side(across) => steps < reef.steps(home, across.cell)
     :level_with(rival) => open[rival.fish].any(other => steps == reef.steps(other, rival.cell))
     :ahead_of(rival) => open[rival].any(other => steps < reef.steps(other, @cell))
     :behind(rival) => open[rival].any(other => steps > reef.steps(other, @cell))

@@ -16,6 +16,13 @@ pub type Hint =
   // The fish had been placed in a home that's rightly crossed out.
   | lifted(fish: Fish)
 
+pub fn Hint.fish(self) -> Fish {
+  match self {
+    :ruled_out(step, _) => step.demand.fish
+    :reopened(fish, _, _) | :lifted(fish) => fish
+  }
+}
+
 // Wherever the other fish go, putting this one here contradicts one of the puzzle's clues.
 spec fn contradicts_a_clue(puzzle: Puzzle, patch: Patch) -> Bool {
   every homes: List<Cell> {

@@ -1,6 +1,9 @@
 // Helpers that let a test draw a reef and name its cells.
 import ./clues { Clue, Patch }
+import ./deduction { Deduction }
+import ./demands { Demand, Need }
 import ./grid { Cell }
+import ./hints { Hint }
 import ./puzzle { Puzzle }
 import ./reef { Reef }
 
@@ -46,4 +49,11 @@ pub fn three_in_a_row() -> Puzzle {
   left = Clue.border(patch(0, "A2"), patch(1, "A3"))
   right = Clue.border(patch(1, "A5"), patch(2, "A6"))
   Puzzle.of(channel(), [left, right], 3) else panic("these clues have one answer")
+}
+
+// A hint about fish 0 in the channel, which is in A1 to A3 while fish 1 is in A5 or A7.
+pub fn hint_about(cell: Str, need: Need, ruled_out: Str) -> Hint {
+  demand = Demand { fish: 0, cell: at(cell), need }
+  step = Deduction { clue: :garden(patch(0, cell), 3), demand, ruled_out: cells(ruled_out) }
+  :ruled_out(step, [cells("A1 A2 A3"), cells("A5 A7")])
 }

@@ -1,0 +1,50 @@
+import test_tabs { open_tab, wait }
+import ./diver { cards, cells_where, darkened, headline, select, sweep }
+
+with test_tabs
+
+test "a hint strikes out the wrong side of a border once its rings arrive, and can be undone" {
+  tab = open_tab("/")
+  tab.set_frame_rate(10)
+  tab.click("Hint")
+  wait(3s)
+
+  // Only B1, C1, C2, C3, D2, D4, E2, E3 and E4 are nearer to D4 than to D5.
+  expect headline(tab) == "22 homes ruled out for Lemon"
+  expect cards(tab) == ["9 homes left", "31 homes left"]
+  expect cells_where(tab, 0.0, -28.0, paint => paint.r > 2 * paint.g)
+    == "A1 A2 A3 A4 A6 A7 B2 B4 B7 C5 C6 C7 D5 D6 D7 E5 E6 E7 F4 F5 F6 F7"
+  tab.click("Undo")
+  expect cards(tab) == ["31 homes left", "31 homes left"]
+  expect headline(tab) == "Where can’t Lemon live?"
+}
+
+test "a hint is put away when the player goes on" {
+  tab = open_tab("/")
+  tab.click("Hint")
+  sweep(tab, "F7")
+  expect headline(tab) == "Where can’t Lemon live?"
+  tab.click("Start over")
+  tab.click("Hint")
+  select(tab, "Sapphire")
+  expect headline(tab) == "Where can’t Sapphire live?" and darkened(tab) == ""
+}
+
+test "a hint mends a wrong cross before it builds on it" {
+  tab = open_tab("/")
+  sweep(tab, "E4")
+  tab.click("Hint")
+  expect headline(tab) == "One cross too many for Lemon"
+  expect cards(tab) == ["31 homes left", "31 homes left"]
+}
+
+test "hints alone finish the reef, and the last one can be read first" {
+  tab = open_tab("/")
+  for _ in 0..30 {
+    if tab.is_visible("Hint") { tab.click("Hint") }
+  }
+
+  expect headline(tab).contains("ruled out")
+  tab.click("Finish")
+  expect headline(tab) == "Every fish is home!" and tab.is_disabled("Hint")
+}
