@@ -1,11 +1,13 @@
 // The reef's two canvases. The scenery is painted once, and what's above it on every frame.
 import browser
+import ./draw/finale { draw_finale }
 import ./draw/layout { Camera, Point }
 import ./draw/scene { Scene, draw_scene }
 import ./draw/scenery { draw_scenery }
 import ./draw/shapes { Pen }
 import ./game
 import ./pointer
+import ./raids { raids_on }
 import ./rules/depths { Dive }
 
 live picture = Scene {
@@ -18,11 +20,16 @@ live picture = Scene {
   cursor: pointer.cursor,
 }
 
-// The time of the first frame that showed the current rings.
+live plans = List.filled_by(game.puzzle.fish_count(), fish => raids_on(game.puzzle, fish))
+
+// With reduced motion, the picture is held at this time, when the rings and algae have spread.
+const still_seconds = 11.5
+
+// The time of the first frame that showed the current rings, or the finished reef.
 var began_at: F64? = none
 
 task rewind {
-  restart on game.overlay
+  restart on game.overlay, game.is_celebrating, game.dive
 
   @began_at = none
 }
@@ -67,7 +74,19 @@ fn animate(canvas: HTMLCanvasElement) {
     start = @began_at else seconds
     @began_at = start
     wipe(pen)
-    draw_scene(pen, game.puzzle, @picture, seconds, seconds - start)
+    if Window.matches_media("(prefers-reduced-motion: reduce)") {
+      draw_frame(pen, still_seconds, still_seconds)
+    } else {
+      draw_frame(pen, seconds, seconds - start)
+    }
+  }
+}
+
+fn draw_frame(pen: Pen, seconds: F64, age: F64) {
+  if game.is_celebrating {
+    draw_finale(pen, game.puzzle, game.plots, @plans, age)
+  } else {
+    draw_scene(pen, game.puzzle, @picture, seconds, age)
   }
 }
 

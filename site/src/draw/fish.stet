@@ -19,12 +19,23 @@ const damselfish = Build {
   eye: Point { x: 18.0, y: -4.0 },
 }
 
-// A fish that's treading water. Each keeps its own time, and every other one faces left.
+const surgeonfish = Build {
+  body: "M35 4C30 0 26-14 6-15C-8-15-18-8-25-3L-25 3C-17 9-8 15 6 15C20 15 27 9 35 7Z",
+  fins: "M18-12C6-22-14-20-22-10L-20-4ZM10 13C0 21-15 19-22 10L-20 4Z",
+  tail: "M2-3C-4-6-9-12-19-15C-12-6-12 6-19 15C-9 12-4 6 2 3Z",
+  hinge: -24.0,
+  eye: Point { x: 20.0, y: -4.0 },
+}
+
+// Every other fish faces left.
+pub fn resting_heading(fish: Fish) -> F64 { F64(fish % 2) * pi }
+
+// A fish that's treading water. Each keeps its own time.
 pub fn hovering(fish: Fish, at: Point, seconds: F64) -> Pose {
   phase = seconds + F64(fish) * 1.7
   Pose {
     at: at + Point { x: 1.5 * (phase * 0.9).sin(), y: 2.0 * (phase * 1.6).sin() },
-    heading: F64(fish % 2) * pi + 0.06 * (phase * 1.6).cos(),
+    heading: resting_heading(fish) + 0.06 * (phase * 1.6).cos(),
     beat: phase * 6.0,
   }
 }
@@ -32,6 +43,14 @@ pub fn hovering(fish: Fish, at: Point, seconds: F64) -> Pose {
 pub fn draw_damselfish(pen: Pen, fish: Fish, pose: Pose) {
   kind = species_of(fish)
   draw_swimmer(pen, damselfish, pose, kind.color, kind.fin_color, () => draw_markings(pen, kind))
+}
+
+pub fn draw_grazer(pen: Pen, pose: Pose) {
+  draw_swimmer(pen, surgeonfish, pose, "#8d7f72", "#5b5160", () => {
+    for y in [-9.0, -3.0, 3.0, 9.0] {
+      line(pen, [Point { x: -26.0, y: y * 0.5 }, Point { x: 12.0, y }], 1.4, "#c4b8a4")
+    }
+  })
 }
 
 fn draw_markings(pen: Pen, kind: Species) {

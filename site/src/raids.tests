@@ -1,0 +1,24 @@
+import ./rules/depths { Depth, Dive }
+import ./rules/generator { generate }
+
+test "every owner chases a grazer out of its garden, without leaving it" {
+  board = generate(Dive { depth: each(Depth.all), number: each(1..=3) })
+  for fish in 0..board.fish_count() {
+    planned = raids_on(board, fish)
+    expect not planned.is_empty()
+    for raid in planned {
+      expect is_inside(board, fish, raid, raid.grazer_at(charge_at))
+      expect not is_inside(board, fish, raid, raid.grazer_at(return_at))
+      expect raid.owner_at(0.0) == 0.0 and raid.owner_at(raid_seconds) == 0.0
+      for tenth in 0..=75 {
+        seconds = F64(tenth) / 10.0
+        expect is_inside(board, fish, raid, raid.owner_at(seconds))
+        expect raid.owner_at(seconds) < raid.grazer_at(seconds)
+      }
+    }
+  }
+}
+
+fn is_inside(board: Puzzle, fish: Fish, raid: Raid, steps: F64) -> Bool {
+  owns(board.reef, board.answer, fish, raid.route[steps.round().to_int_clamped()])
+}
