@@ -7,12 +7,21 @@ import ./rules/puzzle { Puzzle }
 // is the position in it of the garden's last cell.
 pub data Raid { route: List<Cell>, edge: Int }
 
+// These are the few that end farthest from any home, so that raids seldom run into each other.
 pub fn raids_on(puzzle: Puzzle, fish: Fish) -> List<Raid> {
-  puzzle.reef.water.filter_map(exit => {
+  var found = puzzle.reef.water.filter_map(exit => {
     route = puzzle.reef.route(puzzle.answer[fish], exit)
     owned = route.count(cell => owns(puzzle.reef, puzzle.answer, fish, cell))
     if route.size - owned == 2 { Raid { route, edge: owned - 1 } } else { none }
   })
+
+  found.sort_by(raid => -clearance(puzzle, raid.route[raid.route.size - 1]))
+  found.truncate(4)
+  found
+}
+
+fn clearance(puzzle: Puzzle, cell: Cell) -> Int {
+  puzzle.answer.map(home => puzzle.reef.steps(home, cell)).min() else panic("a reef has fish")
 }
 
 // The seconds into a raid at which each thing happens.

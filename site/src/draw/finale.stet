@@ -30,9 +30,7 @@ pub fn draw_finale(pen: Pen, puzzle: Puzzle, plots: [Plot], plans: [List<Raid>],
     // The gardens are raided out of step with each other.
     seconds = max(0.0, age - 1.2 - F64(fish) * 1.4)
     round = (seconds / raid_seconds).floor().to_int_clamped()
-
-    // A large stride tends to bring each grazer from a new side.
-    raid = planned[(round * 101 + planned.size / 2) % planned.size]
+    raid = planned[round % planned.size]
     draw_intruder(pen, raid, seconds.floor_mod(raid_seconds))
     draw_owner(pen, fish, raid, seconds.floor_mod(raid_seconds), age)
   }
