@@ -37,6 +37,9 @@ body { background: radial-gradient(110% 90% at 35% 0%, #0d4a60, #082a3e 55%, #06
 h1 { margin: 0 auto 0 0; font-size: 1.7rem; line-height: 1.05 }
 h1 em { color: #8fe6d4; font-weight: 400; white-space: nowrap }
 
+dialog { width: min(38rem, 100vw - 1rem); max-width: none }
+dialog > header { display: flex; align-items: center; justify-content: space-between }
+
 .fish-picture { width: 3.2rem; height: 2.4rem }
 
 @media (max-width: 860px) {

@@ -9,3 +9,4 @@
 h2 { margin: 0 0 0.35rem; font-size: 1.25rem; letter-spacing: 0 }
 p { margin: 0; color: #cde5e8; font-size: 0.95rem; line-height: 1.5 }
 button { margin-top: 0.6rem }
+a.button { width: 100%; height: 2.75rem; margin-top: 0.8rem }

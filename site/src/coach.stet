@@ -9,15 +9,18 @@ live advice = current_advice()
 
 fn current_advice() -> Advice {
   if game.hint is some(hint) { return explain(game.puzzle.reef, hint) }
-  if game.is_solved {
-    return Advice {
-      title: "Every fish is home!",
-      detail: "Watch each one chase the grazers out of its garden.",
-    }
-  }
-
+  if game.is_solved { return about_winning() }
   if game.tool != :measure and not game.broken.is_empty() { return about_broken(game.broken) }
   about_tool(name_of(game.chosen))
+}
+
+fn about_winning() -> Advice {
+  hints = game.book.entry(game.dive).hints
+  help = if hints == 0 { "without a hint" } else { "with {hints.with_noun("hint", "hints")}" }
+  Advice {
+    title: "Every fish is home!",
+    detail: "You found them {help}. Now watch each one chase the grazers out of its garden.",
+  }
 }
 
 fn about_broken(broken: [Clue]) -> Advice {
@@ -69,6 +72,10 @@ pub view Coach() {
     <p>{@advice.detail}</p>
     if game.overlay is not none {
       <button class="link" on.click={game.hide_rings()}>"Hide rings"</button>
+    }
+    if game.is_celebrating {
+      next = game.book.next_after(game.dive)
+      <a class="button primary" href="?reef={next.code()}">"On to {next.title()}"</a>
     }
   </div>
 }

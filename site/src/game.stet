@@ -1,6 +1,9 @@
 // The dive that's being played, and every change that the player can make to it.
+import router
+import storage
 import extra/undo { History }
 import ./lesson { Lesson, illustrating, measuring }
+import ./logbook { Logbook }
 import ./rules/clues { Patch }
 import ./rules/depths { Dive }
 import ./rules/gardens { Fish }
@@ -11,12 +14,16 @@ import ./rules/notes { Notes }
 import ./rules/survey { survey }
 import ./stroke { Stroke, Tool }
 
-pub var dive = Dive {}
+live saved = storage.slot("logbook", Logbook {}, on.outside_change: catch_up())
+pub live book = @saved.value
+live linked = Dive.from_code(router.query("reef") else "")
+
+pub var dive = @linked else Dive.from_code(@book.last) else Dive {}
 pub var chosen: Fish = 0
 pub var tool = Tool.pencil
 pub var measured: Cell? = none
 pub var hint: Hint? = none
-var marks = Notes {}
+var marks = @book.entry(@dive).notes
 var history = History<Notes>.new()
 var current_stroke: Stroke? = none
 
@@ -46,6 +53,36 @@ pub live overlay: Lesson? = match @hint {
 
 pub live can_undo = @history.can_undo()
 pub live can_redo = @history.can_redo()
+
+// The address always names the reef, so that it can be shared.
+task follow_address {
+  restart on @linked
+
+  match @linked {
+    some(wanted) => if wanted != @dive { begin(wanted) }
+    none => router.replace("?reef={@dive.code()}")
+  }
+}
+
+fn begin(next: Dive) {
+  cancel_stroke()
+  hide_rings()
+  @dive = next
+  @marks = @book.entry(next).notes
+  @history.clear()
+  @chosen = 0
+  @tool = :pencil
+}
+
+// Takes up what another tab has marked on this reef. Undo would erase that, so it's cleared.
+fn catch_up() {
+  theirs = @book.entry(@dive).notes
+  if theirs == @marks { return }
+  cancel_stroke()
+  hide_rings()
+  @marks = theirs
+  @history.clear()
+}
 
 pub fn choose(fish: Fish) {
   end_stroke()
@@ -84,6 +121,8 @@ pub fn ask_for_hint() {
   hide_rings()
   var next = @marks
   given = give_hint(@puzzle, edit next) else return
+  here = @dive
+  @saved.change(it => it.count_hint(here))
   change_to(next)
   @chosen = given.fish()
   @hint = given
@@ -119,4 +158,6 @@ fn after_change() {
   cancel_stroke()
   @hint = none
   if @is_solved { hide_rings() }
+  (here, board, latest) = (@dive, @puzzle, @marks)
+  @saved.change(it => it.record(here, board, latest))
 }

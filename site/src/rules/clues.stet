@@ -1,10 +1,12 @@
 // The three kinds of clue, and what each one means.
+import json { Json }
 import ./gardens { Fish, claimants, garden_size, owns }
 import ./grid { Cell, touches }
 import ./reef { Reef }
 
 // A fish and a cell, such as one that it owns or one that it might live in.
 pub data Patch { fish: Fish, cell: Cell }
+pub Patch is Json
 
 pub type Clue =
   | border(near: Patch, far: Patch)

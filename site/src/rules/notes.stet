@@ -1,4 +1,5 @@
 // What the player has marked on a reef.
+import json { Json }
 import ./clues { Clue, Patch, fits }
 import ./gardens { Fish }
 import ./grid { Cell }
@@ -6,6 +7,7 @@ import ./puzzle { Puzzle }
 import ./reef { Reef }
 
 pub data Notes { crossed: List<Patch> = [], placed: List<Patch> = [] }
+pub Notes is Json
 
 pub fn Notes.is_blank(self) -> Bool { @crossed.is_empty() and @placed.is_empty() }
 

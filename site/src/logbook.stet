@@ -1,0 +1,68 @@
+// What's kept between visits.
+import json { Json }
+import ./rules/depths { Depth, Dive, last_number }
+import ./rules/notes { Notes }
+import ./rules/puzzle { Puzzle }
+
+pub table Standing | label: Str {
+  untouched        | "not started"
+  started          | "in progress"
+  solved           | "solved"
+  unaided          | "solved without hints"
+}
+
+Standing is Json
+
+pub fn Standing.is_finished(self) -> Bool { self is :solved | :unaided }
+
+pub data Entry { notes: Notes = Notes {}, hints: Size = 0, standing: Standing = :untouched }
+Entry is Json
+
+// `last` and the keys of `entries` are dives' codes.
+pub data Logbook { last: Text = "", entries: Map<Text, Entry> = Map() }
+pub Logbook is Json
+
+pub fn Logbook.entry(self, dive: Dive) -> Entry { @entries.get(dive.code()) else Entry {} }
+
+// A reef keeps the standing that it was first solved with, even if it's played again.
+pub fn Logbook.record(edit self, dive: Dive, puzzle: Puzzle, notes: Notes) {
+  @last = dive.code()
+  edit entry = @entries.get_or_insert(dive.code(), Entry {})
+  is_solved = notes.solves(puzzle)
+
+  // A solved reef's crosses are dropped, or hundreds of them would pile up for each one.
+  entry.notes = if is_solved { Notes { placed: notes.located(puzzle) } } else { notes }
+  if not entry.standing.is_finished() {
+    entry.standing = standing_of(is_solved, entry.hints > 0, notes.is_blank())
+  }
+}
+
+table standing_of(is_solved: Bool, had_hints: Bool, is_blank: Bool) -> Standing {
+  true  | true  | _     => :solved
+  true  | false | _     => :unaided
+  false | _     | true  => :untouched
+  false | _     | false => :started
+}
+
+pub fn Logbook.count_hint(edit self, dive: Dive) {
+  @entries.get_or_insert(dive.code(), Entry {}).hints += 1
+}
+
+// The dive to offer after this one. It passes over those that are finished.
+pub fn Logbook.next_after(self, dive: Dive) -> Dive {
+  var next = following(dive)
+  for _ in 0..@entries.size {
+    if @entry(next).standing.is_finished() { next = following(next) }
+  }
+
+  next
+}
+
+// A newcomer is taken deeper after the third reef of each depth.
+fn following(dive: Dive) -> Dive {
+  if dive.number == 3 and Depth.all.get(Int(dive.depth) + 1) is some(depth) {
+    return Dive { depth }
+  }
+
+  Dive { ..dive, number: dive.number % last_number + 1 }
+}
