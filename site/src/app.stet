@@ -3,6 +3,7 @@ import site
 import widgets/tooltips { Tooltips }
 import ./chart { Chart }
 import ./game
+import ./keyboard
 import ./panel { Panel }
 import ./stage { Stage }
 
@@ -11,7 +12,7 @@ const config = site.Config { base: "./" }
 view Page() {
   var shows_chart = false
 
-  <main class="game dark">
+  <main class="game dark" on.keydown={keyboard.press_anywhere(event)}>
     <header>
       <h1>"Damselfish " <em>"Garden Borders"</em></h1>
       <button data-tip="Choose a reef" on.click={@shows_chart = true}>

@@ -1,4 +1,4 @@
-// Turns a mouse, a pen or a finger on the canvas into strokes.
+// Turns a mouse, a pen or a finger on the canvas into strokes. The keyboard shares its cursor.
 import ./draw/layout { Camera, Point, cell_under, cells_along }
 import ./game
 import ./rules/grid { Cell }
@@ -44,7 +44,10 @@ pub fn move(event: PointerEvent) {
 }
 
 pub fn release(event: PointerEvent) {
-  if is_another_finger(event) { return }
+  if not is_another_finger(event) { let_go() }
+}
+
+pub fn let_go() {
   @held = none
   game.end_stroke()
 }
@@ -56,3 +59,28 @@ pub fn cancel(event: PointerEvent) {
 }
 
 pub fn leave() { @cursor = none }
+
+// Moves the cursor, or puts it in the first cell if there wasn't one.
+pub fn nudge(across: Int, down: Int) {
+  depth = game.dive.depth
+  (column, row) = match @cursor {
+    some(cell) => (grid.column_of(cell) + across, grid.row_of(cell) + down)
+    none => (0, 0)
+  }
+
+  @cursor = grid.cell_at(column.clamp(0, depth.columns - 1), row.clamp(0, depth.rows - 1))
+}
+
+pub fn click_at_cursor() {
+  cell = @cursor else return
+  game.touch(cell, game.tool)
+  let_go()
+}
+
+// Neither the cursor nor a drag carries over to another reef.
+task forget {
+  restart on game.dive
+
+  @cursor = none
+  @held = none
+}

@@ -6,6 +6,8 @@ import ./draw/scene { Scene, draw_scene }
 import ./draw/scenery { draw_scenery }
 import ./draw/shapes { Pen }
 import ./game
+import ./keyboard
+import ./narration { Narration }
 import ./pointer
 import ./raids { raids_on }
 import ./rules/depths { Dive }
@@ -39,9 +41,11 @@ pub view Stage() {
     <canvas id="scenery" aria-hidden="true" on.mount={await keep_scenery(element)}></canvas>
     <canvas
       id="reef"
-      role="img"
+      role="application"
+      tabindex="0"
       aria-label="The reef"
       on.mount={await animate(element)}
+      on.keydown={keyboard.press_on_reef(event)}
       on.pointerdown={pointer.press(event)}
       on.pointermove={pointer.move(event)}
       on.pointerup={pointer.release(event)}
@@ -49,6 +53,7 @@ pub view Stage() {
       on.contextmenu={event.prevent_default()}
       on.pointerleave={pointer.leave()}
     ></canvas>
+    <Narration/>
   </div>
 }
 
