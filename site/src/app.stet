@@ -3,6 +3,7 @@ import site
 import widgets/tooltips { Tooltips }
 import ./chart { Chart }
 import ./game
+import ./guide { Guide, Legend }
 import ./keyboard
 import ./panel { Panel }
 import ./stage { Stage }
@@ -11,6 +12,7 @@ const config = site.Config { base: "./" }
 
 view Page() {
   var shows_chart = false
+  var shows_guide = false
 
   <main class="game dark" on.keydown={keyboard.press_anywhere(event)}>
     <header>
@@ -18,9 +20,14 @@ view Page() {
       <button data-tip="Choose a reef" on.click={@shows_chart = true}>
         <Icon name={icons.map}/>{game.dive.title()}<Icon name={icons.chevron_down}/>
       </button>
+      <button aria-label="How to play" on.click={@shows_guide = true}>
+        <Icon name={icons.book_open}/><span class="wide-only">"How to play"</span>
+      </button>
     </header>
     <Stage/>
     <Panel/>
+    <Legend/>
+    if @shows_guide { <Guide on.close={@shows_guide = false}/> }
     if @shows_chart { <Chart on.close={@shows_chart = false}/> }
     <Tooltips/>
   </main>

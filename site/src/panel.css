@@ -1,5 +1,6 @@
 aside { grid-area: panel; display: flex; flex-direction: column; gap: 0.7rem; padding-top: 0.6rem }
 
+.brief { margin: 0; color: var(--muted-foreground); font-size: 0.95rem }
 .school { display: grid; gap: 0.35rem }
 
 .fish {

@@ -9,6 +9,7 @@ import ./stroke { Tool }
 
 pub view Panel() {
   <aside>
+    <p class="brief">"Find the {game.puzzle.fish_count()} fish that hide on this reef."</p>
     <div class="school" role="group" aria-label="Fish to find">
       for fish in 0..game.puzzle.fish_count() { <FishCard fish={fish}/> }
     </div>

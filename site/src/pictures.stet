@@ -1,7 +1,10 @@
 // Small pictures for the page's controls, which are painted just as they are on the reef.
 import browser
+import ./draw/clue_marks { draw_clue, middle_of }
+import ./draw/example { draw_example }
 import ./draw/fish { Pose, draw_damselfish }
 import ./draw/layout { Point }
+import ./rules/clues { Clue }
 import ./rules/gardens { Fish }
 
 pub view FishPicture(fish: Fish) {
@@ -17,4 +20,39 @@ pub view FishPicture(fish: Fish) {
 fn paint_fish(canvas: HTMLCanvasElement, fish: Fish) {
   pen = canvas.get_context("2d") else return
   draw_damselfish(pen, fish, Pose { at: Point { x: 86.0, y: 60.0 }, size: 2.1 })
+}
+
+pub view CluePicture(clue: Clue) {
+  <canvas
+    class="clue-picture"
+    width="128"
+    height="128"
+    aria-hidden="true"
+    on.mount={paint_clue(element, clue)}
+  ></canvas>
+}
+
+fn paint_clue(canvas: HTMLCanvasElement, clue: Clue) {
+  pen = canvas.get_context("2d") else return
+  pen.scale(2, 2)
+  pen.translate(32.0 - middle_of(clue).x, 32.0 - middle_of(clue).y)
+  draw_clue(pen, clue)
+}
+
+pub view ExamplePicture() {
+  <canvas
+    class="example-picture"
+    width="1400"
+    height="600"
+    role="img"
+    aria-label="A solved reef, with each cell’s steps from its nearest fish"
+    on.mount={paint_example(element)}
+  ></canvas>
+}
+
+fn paint_example(canvas: HTMLCanvasElement) {
+  pen = canvas.get_context("2d") else return
+  pen.scale(2, 2)
+  pen.translate(25, 25)
+  draw_example(pen)
 }

@@ -11,6 +11,7 @@ import ./narration { Narration }
 import ./pointer
 import ./raids { raids_on }
 import ./rules/depths { Dive }
+import ./rules/grid
 
 live picture = Scene {
   open: game.open,
@@ -64,7 +65,8 @@ fn keep_scenery(canvas: HTMLCanvasElement) {
     wanted = (game.dive, pixel_size(canvas))
     if painted != wanted {
       wipe(pen)
-      draw_scenery(pen, game.dive, game.puzzle.reef)
+      board = grid.cells(game.dive.depth.columns, game.dive.depth.rows)
+      draw_scenery(pen, board, game.puzzle.reef, game.dive.number)
       painted = wanted
     }
 

@@ -56,7 +56,7 @@ pub fn draw_scene(pen: Pen, puzzle: Puzzle, scene: Scene, seconds: F64, age: F64
 }
 
 // The cells that have something drawn in their middle.
-fn covered_cells(shown: [Clue], located: [Patch]) -> List<Cell> {
+pub fn covered_cells(shown: [Clue], located: [Patch]) -> List<Cell> {
   tokens = shown.filter(clue => clue is not :border(_, _))
   tokens.flat_map(clue => clue.cells()) + located.map(home => home.cell)
 }

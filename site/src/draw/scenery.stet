@@ -2,8 +2,7 @@
 import browser
 import math { tau }
 import random { Rng }
-import ../rules/depths { Dive }
-import ../rules/grid
+import ../rules/grid { Cell }
 import ../rules/reef { Reef }
 import ./layout { Point, center_of, polar, radius }
 import ./shapes { Pen, disc, hexagon, line, outline }
@@ -12,9 +11,8 @@ pub const tile_size = radius - 2.0
 
 const coral_hues = [348, 8, 325, 285, 20]
 
-pub fn draw_scenery(pen: Pen, dive: Dive, reef: Reef) {
-  var rng = random.new(dive.number)
-  board = grid.cells(dive.depth.columns, dive.depth.rows)
+pub fn draw_scenery(pen: Pen, board: [Cell], reef: Reef, seed: Int) {
+  var rng = random.new(seed)
   coral = board.filter(cell => not reef.water.has(cell))
   for cell in board {
     draw_boulders(pen, center_of(cell), 46.0, "#12304a", edit rng)
