@@ -24,9 +24,10 @@ body { background: radial-gradient(110% 90% at 35% 0%, #0d4a60, #082a3e 55%, #06
 
 .game {
   display: grid;
-  grid-template: "header header" auto "stage panel" 1fr "legend panel" auto / minmax(0, 1fr) 21.5rem;
+  grid-template: "header header" auto "stage panel" minmax(0, 1fr) "legend panel" auto / minmax(0, 1fr) 21.5rem;
   gap: 0.6rem 1.5rem;
-  min-height: 100dvh;
+  /* The height is fixed, so that a long hint can't resize the reef under the pointer. */
+  height: max(100dvh, 26rem);
   background: none;
   max-width: 105rem;
   margin: 0 auto;
@@ -38,11 +39,10 @@ h1 { margin: 0 auto 0 0; font-size: 1.7rem; line-height: 1.05 }
 h1 em { color: #8fe6d4; font-weight: 400; white-space: nowrap }
 
 dialog { width: min(38rem, 100vw - 1rem); max-width: none }
+dialog h2 { font-size: 1.4rem }
 dialog > header { display: flex; align-items: center; justify-content: space-between }
 
-.fish-picture { width: 3.2rem; height: 2.4rem }
-
 @media (max-width: 860px) {
-  .game { grid-template: "header" "stage" "panel" "legend" 1fr / minmax(0, 1fr); padding: 0.6rem 0.4rem }
+  .game { grid-template: "header" "stage" "panel" "legend" 1fr / minmax(0, 1fr); height: auto; min-height: 100dvh; padding: 0.6rem 0.4rem }
   h1 { font-size: 1.1rem }
 }

@@ -6,6 +6,19 @@ test "the page fits a phone" {
   tab = open_tab("/?reef=maze-9999")
   tab.resize(360, 740)
   expect not tab.overflows_horizontally(css("html"))
+  for button in ["How to play", "Coral maze 9999"] {
+    tab.click(button)
+    expect not tab.overflows_horizontally(css("dialog"))
+    tab.click("Close")
+  }
+}
+
+test "a hint doesn't resize the reef in a short window" {
+  tab = open_tab("/?reef=maze-1")
+  tab.resize(1200, 560)
+  before = tab.bounding_box(css("#reef"))
+  tab.click("Hint")
+  expect tab.bounding_box(css("#reef")) == before
 }
 
 test "the guide opens and closes, and keys don't reach the game behind it" {

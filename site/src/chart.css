@@ -1,6 +1,6 @@
 h3 { display: flex; align-items: center; margin: 0 0 0.4rem; font-size: 1.05rem; white-space: nowrap }
 h3 small { margin: 0 auto 0 0.6rem; font-weight: 400 }
-h3 :global(canvas) { width: 2rem; height: 1.5rem }
+section { --fish-width: min(2.6rem, 7.5vw) }
 
 .dives { display: grid; grid-template-columns: repeat(8, minmax(0, 1fr)); gap: 0.3rem }
 

@@ -1,4 +1,5 @@
-aside { grid-area: panel; display: flex; flex-direction: column; gap: 0.7rem; padding-top: 0.6rem }
+aside { grid-area: panel; display: flex; flex-direction: column; gap: 0.7rem; padding: 0.6rem 0.25rem; overflow-y: auto }
+aside > * { flex: none }
 
 .brief { margin: 0; color: var(--muted-foreground); font-size: 0.95rem }
 .school { display: grid; gap: 0.35rem }
@@ -30,5 +31,5 @@ aside { grid-area: panel; display: flex; flex-direction: column; gap: 0.7rem; pa
   aside { gap: 0.5rem; padding: 0 0.3rem }
   .school { grid-auto-flow: column; grid-auto-columns: minmax(0, 1fr); gap: 0.25rem }
   .fish { flex-direction: column; gap: 0; padding: 0.15rem 0; font-size: 0.78rem; text-align: center }
-  .fish small { margin: 0; font-size: 0.68rem; line-height: 1.2 }
+  .fish small { margin: 0; font-size: min(0.75rem, 2.55vw); line-height: 1.2 }
 }

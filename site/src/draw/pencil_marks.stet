@@ -10,7 +10,7 @@ import ./shapes { Pen, disc, faded, hexagon, ink, line }
 pub fn draw_crosses(pen: Pen, reef: Reef, fish: Fish, open: [Cell]) {
   for cell in reef.water {
     if open.has(cell) { continue }
-    hexagon(pen, center_of(cell), tile_size, "rgb(4 24 40 / 0.62)")
+    hexagon(pen, center_of(cell), tile_size, "rgb(4 24 40 / 0.74)")
     faded(pen, 0.5, () => draw_cross(pen, center_of(cell), color_of(fish)))
   }
 }
