@@ -105,7 +105,7 @@ pub fn touch(cell: Cell, using: Tool) {
   } else if edit @current_stroke is some(going) {
     going.reach(cell)
   } else {
-    @current_stroke = Stroke.begin(@marks, using, Patch { fish: @chosen, cell })
+    @current_stroke = Stroke.begin(@marks, @located, using, Patch { fish: @chosen, cell })
   }
 }
 

@@ -56,6 +56,17 @@ test "penciling alone solves the reef" {
   expect headline(tab) == "Every fish is home!"
 }
 
+test "a fish that was penciled into the wrong home can be dragged, as the advice says" {
+  tab = open_tab("/")
+  place(tab, "Sapphire", "D6")
+  select(tab, "Lemon")
+  tab.click("Pencil")
+  sweep(tab, "A1 A7 B7 B1 C1 C7 D7 D1 E1 E7 F7 F5")
+  expect advice(tab).contains("Drag a fish")
+  sweep(tab, "F4 E4")
+  expect headline(tab) == "Every fish is home!"
+}
+
 test "carrying a fish over its home doesn't solve the reef" {
   tab = open_tab("/")
   place(tab, "Lemon", "E4")

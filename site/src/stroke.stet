@@ -7,23 +7,21 @@ import ./rules/notes { Notes }
 
 pub type Tool = pencil | place | measure
 
-// A press on a placed fish is `holding` until it moves, since it may turn out to be a click.
+// A press on a fish is `holding` until it moves, since it may turn out to be a click.
 type Mode = crossing | rubbing | holding(Fish) | carrying(Fish)
 
 // `start` is the chosen fish, and the cell that was pressed.
 pub type Stroke { pub readonly draft: Notes, tool: Tool, start: Patch, mode: Mode }
 
-pub fn Stroke.begin(notes: Notes, tool: Tool, start: Patch) -> Stroke {
-  var stroke = Stroke { draft: notes, tool, start, mode: first_mode(notes, tool, start) }
+pub fn Stroke.begin(notes: Notes, located: [Patch], tool: Tool, start: Patch) -> Stroke {
+  resident = located.first_where(home => home.cell == start.cell)
+  mode = resident.map(home => Mode.holding(home.fish)) else empty_cell_mode(notes, tool, start)
+  var stroke = Stroke { draft: notes, tool, start, mode }
   stroke.reach(start.cell)
   stroke
 }
 
-fn first_mode(notes: Notes, tool: Tool, start: Patch) -> Mode {
-  if notes.placed.first_where(it => it.cell == start.cell) is some(placed) {
-    return :holding(placed.fish)
-  }
-
+fn empty_cell_mode(notes: Notes, tool: Tool, start: Patch) -> Mode {
   if tool == :place { return :carrying(start.fish) }
   if notes.crossed.has(start) { :rubbing } else { :crossing }
 }
