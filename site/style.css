@@ -29,10 +29,13 @@ body { background: radial-gradient(110% 90% at 35% 0%, #0d4a60, #082a3e 55%, #06
   /* The height is fixed, so that a long hint can't resize the reef under the pointer. */
   height: max(100dvh, 26rem);
   background: none;
+  isolation: isolate;
   max-width: 105rem;
   margin: 0 auto;
   padding: 0.9rem 1.5rem;
 }
+
+.backdrop { position: fixed; inset: 0; z-index: -1; width: 100%; height: 100%; pointer-events: none }
 
 .game > header { grid-area: header; display: flex; align-items: center; gap: 0.5rem }
 h1 { margin: 0 auto 0 0; font-size: 1.7rem; line-height: 1.05 }

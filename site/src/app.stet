@@ -1,6 +1,7 @@
 import icons { Icon }
 import site
 import widgets/tooltips { Tooltips }
+import ./backdrop { Backdrop }
 import ./chart { Chart }
 import ./game
 import ./guide { Guide, Legend }
@@ -15,6 +16,7 @@ view Page() {
   var shows_guide = false
 
   <main class="game dark" on.keydown={keyboard.press_anywhere(event)}>
+    <Backdrop/>
     <header>
       <h1>"Damselfish " <em>"Garden Borders"</em></h1>
       <button data-tip="Choose a reef" on.click={@shows_chart = true}>

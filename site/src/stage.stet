@@ -4,7 +4,7 @@ import ./draw/finale { draw_finale }
 import ./draw/layout { Camera, Point }
 import ./draw/scene { Scene, draw_scene }
 import ./draw/scenery { draw_scenery }
-import ./draw/shapes { Pen }
+import ./draw/shapes { Pen, clear }
 import ./game
 import ./keyboard
 import ./narration { Narration }
@@ -81,13 +81,15 @@ fn animate(canvas: HTMLCanvasElement) {
     start = @began_at else seconds
     @began_at = start
     wipe(pen)
-    if Window.matches_media("(prefers-reduced-motion: reduce)") {
+    if prefers_stillness() {
       draw_frame(pen, still_seconds, still_seconds)
     } else {
       draw_frame(pen, seconds, seconds - start)
     }
   }
 }
+
+pub fn prefers_stillness() -> Bool { Window.matches_media("(prefers-reduced-motion: reduce)") }
 
 fn draw_frame(pen: Pen, seconds: F64, age: F64) {
   if game.is_celebrating {
@@ -103,13 +105,8 @@ fn pixel_size(canvas: HTMLCanvasElement) -> Point {
 
 // Clears the canvas, matches it to the screen's pixels, and sets the pen to the picture's units.
 fn wipe(pen: Pen) {
-  canvas = pen.canvas
-  size = pixel_size(canvas)
-  (width, height) = (size.x.to_int_clamped(), size.y.to_int_clamped())
-  if canvas.width != width { canvas.width = width }
-  if canvas.height != height { canvas.height = height }
-  pen.reset_transform()
-  pen.clear_rect(0, 0, width, height)
+  size = pixel_size(pen.canvas)
+  clear(pen, size)
   camera = Camera.fitting(game.dive.depth, size)
   pen.translate(camera.offset.x, camera.offset.y)
   pen.scale(camera.scale, camera.scale)

@@ -71,3 +71,13 @@ pub fn faded(pen: Pen, opacity: F64, paint: fn()) {
   paint()
   pen.global_alpha = before
 }
+
+// Gives the pen a blank canvas with this many pixels.
+pub fn clear(pen: Pen, size: Point) {
+  canvas = pen.canvas
+  (width, height) = (size.x.to_int_clamped(), size.y.to_int_clamped())
+  if canvas.width != width { canvas.width = width }
+  if canvas.height != height { canvas.height = height }
+  pen.reset_transform()
+  pen.clear_rect(0, 0, width, height)
+}
