@@ -6,23 +6,28 @@ import ./diver {
 
 with test_tabs
 
-fn is_tint_of(paint: TestColor, fish: TestColor) -> Bool {
-  85 < paint.a < 100 and (paint.r - fish.r).abs() < 6 and (paint.b - fish.b).abs() < 6
+const lemon_garden = TestColor { r: 210, g: 180, b: 20, a: 153 }
+const sapphire_garden = TestColor { r: 80, g: 115, b: 230, a: 153 }
+
+// A canvas rounds a color that's see-through.
+fn is_tint_of(paint: TestColor, tint: TestColor) -> Bool {
+  paint.a == tint.a and (paint.r - tint.r).abs() < 3 and (paint.b - tint.b).abs() < 3
 }
 
 test "placed fish divide the reef around the coral, and ties go to neither" {
   tab = open_tab("/")
   place(tab, "Lemon", "C3")
   place(tab, "Sapphire", "C5")
-  expect cells_where(tab, 0.0, 36.0, paint => is_tint_of(paint, lemon))
+  expect cells_where(tab, 0.0, 36.0, paint => is_tint_of(paint, lemon_garden))
     == "A1 A2 A3 B1 B2 C1 C2 C3 D2 E2 E3"
   expect cards(tab) == ["garden of 11", "garden of 20"]
 
   // With Sapphire in B4, they tie for A3 at two steps, E4 at three and F4 at four.
   sweep(tab, "C5 B4")
-  expect cells_where(tab, 0.0, 36.0, paint => is_tint_of(paint, sapphire))
+  expect cells_where(tab, 0.0, 36.0, paint => is_tint_of(paint, sapphire_garden))
     == "A4 A6 A7 B4 B7 C5 C6 C7 D4 D5 D6 D7 E5 E6 E7 F5 F6 F7"
   expect cards(tab) == ["garden of 10", "garden of 18"]
+  expect cells_where(tab, 0.0, 30.0, paint => 0 < paint.a < 130) == "A3 E4 F4"
   expect color(tab, "B4", 0.0, -2.0) == sapphire
 }
 

@@ -2,7 +2,7 @@ import browser
 import ../rules/gardens { Fish }
 import ../rules/grid { Cell, touches }
 import ../rules/survey { Plot }
-import ../species { color_of }
+import ../species { color_of, species_of }
 import ./layout { Point, apothem, center_of, corner_angle, polar, radius }
 import ./scenery { tile_size }
 import ./shapes { Pen, faded, hexagon, line, placed, trace_hexagon }
@@ -11,7 +11,7 @@ pub fn draw_plot(pen: Pen, plot: Plot, plots: [Plot]) {
   center = center_of(plot.cell)
   match plot.tenure {
     :owned(fish) => {
-      faded(pen, 0.36, () => hexagon(pen, center, tile_size, color_of(fish)))
+      faded(pen, 0.6, () => hexagon(pen, center, tile_size, species_of(fish).garden_color))
       joined = plots.filter(other => touches(plot.cell, other.cell) and other.tenure == plot.tenure)
       draw_fence(pen, center, joined.map(other => other.cell), fish)
     }
