@@ -38,6 +38,13 @@ pub fn give_hint(puzzle: Puzzle, edit marks: Notes) -> Hint? {
     (old marks.crossed).has(patch) or contradicts_a_clue(puzzle, patch)
   }
 
+  // The clue that a hint blames is on the reef, and is enough to rule those homes out.
+  claim if result is some(:ruled_out(step, left)) {
+    puzzle.clues.has(step.clue)
+      and are_open(left, puzzle.answer)
+      and is_sound(step, puzzle.reef, left)
+  }
+
   open = List.filled_by(puzzle.fish_count(), fish => homes_left(puzzle, marks, fish))
   for fish, home in puzzle.answer {
     if not open[fish].has(home) { return reopen_ring(puzzle, edit marks, fish) }
