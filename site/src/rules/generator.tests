@@ -1,4 +1,5 @@
 import ./clues { fits }
+import ./sketches
 
 test "a reef has its depth's fish, and a few clues of every kind" {
   depth = each(Depth.all)
@@ -20,4 +21,10 @@ test "trying every pair of homes in a tide pool finds only the answer" {
       expect fits(made.reef, made.clues, [first, second]) == (made.answer == [first, second])
     }
   }
+}
+
+// Links and saved marks only name a reef, so a change to the generator would spoil them.
+test "the reefs that have been published stay as they are" {
+  answers = Depth.all.map(depth => sketches.names(generate(Dive { depth }).answer))
+  expect answers == ["E4 D6", "G2 D5 G9", "C7 F9 C1 C4", "I5 G2 A6 F9 F4"]
 }
