@@ -88,6 +88,7 @@ fn follow(step: Deduction, puzzle: Puzzle, open: [List<Cell>], edit marks: Notes
     (old marks.crossed).has(patch) or contradicts_a_clue(puzzle, patch)
   }
 
+  // A sound step spares the answer, and no other placing fits the clues.
   prove not step.ruled_out.has(puzzle.answer[step.demand.fish])
   for cell in step.ruled_out { marks.cross_out(Patch { fish: step.demand.fish, cell }) }
 }

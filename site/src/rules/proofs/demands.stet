@@ -23,21 +23,15 @@ proof fn border_is_met(own: Patch, across: Patch, reef: Reef, homes: [Cell]) {
   (home, rival_home) = (homes[own.fish], homes[across.fish])
   prove reef.steps(home, across.cell) <= reef.steps(home, own.cell) + 1
   prove reef.steps(rival_home, own.cell) <= reef.steps(rival_home, across.cell) + 1
-  outswimming_is_met(own, across.fish, reef, homes)
 }
 
 proof fn dispute_is_met(cell: Cell, first: Fish, second: Fish, reef: Reef, homes: [Cell]) {
   require gardens.claimants(reef, homes, cell) == [first, second]
   claim are_met(demands_of(:dispute(cell, first, second), homes.size), reef, homes)
 
-  prove every fish: Fish {
-    gardens.is_nearest(reef, homes, fish, cell) == (fish == first or fish == second)
-  }
-
-  prove gardens.is_nearest(reef, homes, first, cell)
-    and gardens.is_nearest(reef, homes, second, cell)
-
   outswimming_is_met(Patch { fish: first, cell }, second, reef, homes)
+
+  // The same goes for the other fish in the tie.
   outswimming_is_met(Patch { fish: second, cell }, first, reef, homes)
 }
 
