@@ -1,4 +1,4 @@
-import test_tabs { open_tab, wait }
+import test_tabs { css, open_tab, wait }
 import ./diver { cards, cells_where, darkened, headline, select, sweep }
 
 with test_tabs
@@ -17,6 +17,13 @@ test "a hint strikes out the wrong side of a border once its rings arrive, and c
   tab.click("Undo")
   expect cards(tab) == ["31 homes left", "31 homes left"]
   expect headline(tab) == "Where can’t Lemon live?"
+}
+
+test "a hint switches to the fish that it's about" {
+  tab = open_tab("/")
+  select(tab, "Sapphire")
+  tab.click("Hint")
+  expect tab.texts(css(".fish[aria-pressed=true] strong")) == ["Lemon"]
 }
 
 test "a hint is put away when the player goes on" {
