@@ -1,0 +1,68 @@
+// Goes through the published reefs, to check what can't be proved of them.
+import crc
+import parallel
+import /site/src/raids { raids_on }
+import /site/src/rules/clues { Clue }
+import /site/src/rules/depths { Depth, Dive, ReefNumber }
+import /site/src/rules/generator { generate }
+import /site/src/rules/grid { Cell }
+import /site/src/rules/hints { give_hint }
+import /site/src/rules/notes { Notes }
+import /site/src/rules/puzzle { Puzzle }
+
+// Checks a depth's reefs from 1 to `last`, and prints what's wrong. Links and saved marks only name
+// a reef, so if their checksum isn't the one that was `published`, it's the code that's wrong.
+pub fn passes(depth: Depth, last: ReefNumber, published: u32) -> Bool {
+  reports = parallel.filled_by(last, index => {
+    board = generate(Dive { depth, number: index + 1 })
+    (spelled_out(board), fault_in(board))
+  })
+
+  var checksum: u32 = 0
+  for index, (spelling, fault) in reports {
+    checksum = crc.crc32(checksum, spelling)
+    if fault is some(words) { Console.print("{depth.title} {index + 1}: {words}") }
+  }
+
+  if checksum != published {
+    Console.print("{depth.title} 1 to {last}: a reef has changed, and their checksum is {checksum}")
+  }
+
+  checksum == published and reports.all(((_, fault)) => fault is none)
+}
+
+fn fault_in(board: Puzzle) -> Literal? {
+  if board.clues.any(clue => clue.cells().any(cell => board.answer.has(cell))) {
+    return "a clue is on a home"
+  }
+
+  for fish in 0..board.fish_count() {
+    if raids_on(board, fish).is_empty() { return "a fish has no grazer to chase" }
+  }
+
+  if not is_finished_by_hints(board) { return "hints don't finish it" }
+  none
+}
+
+fn is_finished_by_hints(board: Puzzle) -> Bool {
+  var marks = Notes {}
+  for _ in 0..board.fish_count() * board.reef.water.size {
+    if give_hint(board, edit marks) is none { break }
+  }
+
+  marks.solves(board)
+}
+
+fn spelled_out(board: Puzzle) -> Text {
+  "{names(board.reef.water)}; {board.clues.map(spelled_clue).join(", ")}; {names(board.answer)}\n"
+}
+
+fn spelled_clue(clue: Clue) -> Text {
+  match clue {
+    :border(near, far) => "border {names([near.cell, far.cell])} {near.fish} {far.fish}"
+    :dispute(cell, first, second) => "dispute {names([cell])} {first} {second}"
+    :garden(patch, size) => "garden {names([patch.cell])} {patch.fish} {size}"
+  }
+}
+
+fn names(cells: [Cell]) -> Text { cells.map(grid.name_of).join(" ") }
