@@ -14,6 +14,30 @@ pub type Clue =
   | garden(patch: Patch, size: Size)
 
 pub fn Clue.holds(self, reef: Reef, homes: [Cell]) -> Bool {
+  // A border runs between two touching cells of water, which belong to the two fish that it names.
+  claim if self is :border(near, far) {
+    result
+      == (near.fish != far.fish and touches(near.cell, far.cell) and every side in [near, far] {
+        reef.water.has(side.cell) and owns(reef, homes, side.fish, side.cell)
+      })
+  }
+
+  // The two fish, which are named in order, reach the cell together and before any other.
+  claim if self is :dispute(cell, first, second) {
+    result
+      == (first < second < homes.size and every fish, home in homes {
+        lag = reef.steps(home, cell) - reef.steps(homes[first], cell)
+        if fish == first or fish == second { lag == 0 } else { lag > 0 }
+      })
+  }
+
+  // The fish owns this cell, and exactly this many cells of water in all.
+  claim if self is :garden(patch, size) {
+    result
+      == (owns(reef, homes, patch.fish, patch.cell)
+        and size == reef.water.count(cell => owns(reef, homes, patch.fish, cell)))
+  }
+
   match self {
     :border(near, far) => near.fish != far.fish
       and is_step(reef, near.cell, far.cell)
@@ -40,5 +64,9 @@ pub fn Clue.cells(self) -> List<Cell> {
 
 // Whether these homes are all in open water, and contradict none of the clues.
 pub fn fits(reef: Reef, clues: [Clue], homes: [Cell]) -> Bool {
+  claim result
+    == not ((any home in homes { not reef.water.has(home) })
+      or any clue in clues { not clue.holds(reef, homes) })
+
   homes.all(home => reef.water.has(home)) and clues.all(clue => clue.holds(reef, homes))
 }

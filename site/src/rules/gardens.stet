@@ -21,6 +21,10 @@ pub fn owns(reef: Reef, homes: [Cell], fish: Fish, cell: Cell) -> Bool {
 }
 
 pub fn is_nearest(reef: Reef, homes: [Cell], fish: Fish, cell: Cell) -> Bool {
+  claim result
+    == (fish < homes.size
+      and not any home in homes { reef.steps(home, cell) < reef.steps(homes[fish], cell) })
+
   fish < homes.size and homes.all(home => reef.steps(homes[fish], cell) <= reef.steps(home, cell))
 }
 
@@ -66,5 +70,11 @@ proof fn some_fish_is_nearest(reef: Reef, homes: [Cell], cell: Cell) {
 
 // A garden includes its owner's home, and no disputed cells.
 pub fn garden_size(reef: Reef, homes: [Cell], fish: Fish) -> Int {
+  claim result == reef.water.count(
+    cell => fish < homes.size and every rival, home in homes {
+      rival == fish or reef.steps(homes[fish], cell) < reef.steps(home, cell)
+    }
+  )
+
   reef.water.count(cell => owns(reef, homes, fish, cell))
 }

@@ -21,6 +21,14 @@ pub fn half_column_of(cell: Cell) -> Int { 2 * column_of(cell) + row_of(cell) % 
 
 // Whether two cells share an edge, and so are one step apart.
 pub fn touches(a: Cell, b: Cell) -> Bool {
+  // A cell has two neighbors in its own row, and two in each of the rows above and below.
+  spec left = if row_of(a) % 2 == 0 { column_of(a) - 1 } else { column_of(a) }
+  claim result == match row_of(b) - row_of(a) {
+    0 => column_of(b) == column_of(a) - 1 or column_of(b) == column_of(a) + 1
+    -1 | 1 => column_of(b) == left or column_of(b) == left + 1
+    else => false
+  }
+
   across = (half_column_of(a) - half_column_of(b)).abs()
   down = (row_of(a) - row_of(b)).abs()
   (down == 0 and across == 2) or (down == 1 and across == 1)

@@ -4,9 +4,21 @@ import ./grid { Cell, cell_count, touches }
 const unreached = -1
 
 pub type Reef { pub readonly water: List<Cell>, distances: List<List<Int>> }
+  claim is_in_order(@water)
   claim @distances.size == cell_count
   claim every steps in @distances { steps.size == cell_count }
   claim every start in @water { are_steps_from(@water, start, @distances[start]) }
+
+// So no cell is listed twice, or counted twice in a garden.
+fn is_in_order(water: [Cell]) -> Bool {
+  claim result == every at in 1..water.size { water[at - 1] < water[at] }
+
+  for at in 1..water.size {
+    if water[at - 1] >= water[at] { return false }
+  }
+
+  true
+}
 
 // The counts begin at 0, never jump between touching cells, and can always be followed back down.
 // `Reef.route` and `no_swim_is_shorter` show that this makes them the fewest steps.
@@ -63,6 +75,7 @@ fn with_next_ring(water: [Cell], steps: [Int], radius: Int) -> List<Int> {
 
 // Returns none unless a fish can swim from each cell of the water to every other.
 pub fn Reef.of(water: [Cell]) -> Reef? {
+  require is_in_order(water)
   claim if result is some(reef) { reef.water == water }
 
   var distances = List.filled(cell_count, List.filled(cell_count, unreached))
