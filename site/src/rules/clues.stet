@@ -8,6 +8,12 @@ import ./reef { Reef }
 pub data Patch { fish: Fish, cell: Cell }
 pub Patch is Json
 
+pub spec fn are_different_fish(patches: [Patch]) -> Bool {
+  every later in 0..patches.size {
+    every earlier in 0..later { patches[earlier].fish != patches[later].fish }
+  }
+}
+
 pub type Clue =
   | border(near: Patch, far: Patch)
   | dispute(cell: Cell, first: Fish, second: Fish)

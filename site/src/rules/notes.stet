@@ -1,6 +1,6 @@
 // What the player has marked on a reef.
 import json { Json }
-import ./clues { Clue, Patch, fits }
+import ./clues { Clue, Patch, are_different_fish, fits }
 import ./gardens { Fish }
 import ./grid { Cell }
 import ./puzzle { Puzzle }
@@ -15,6 +15,10 @@ pub fn Notes.is_blank(self) -> Bool { @crossed.is_empty() and @placed.is_empty()
 pub fn Notes.cross_out(edit self, patch: Patch) {
   claim every other: Patch {
     @crossed.has(other) == (other == patch or (old @crossed).has(other))
+  }
+
+  claim every other: Patch {
+    @placed.has(other) == (other != patch and (old @placed).has(other))
   }
 
   if not @crossed.has(patch) { @crossed.push(patch) }
@@ -34,12 +38,21 @@ pub fn Notes.place(edit self, patch: Patch) {
 pub fn Notes.lift(edit self, fish: Fish) { @placed.retain(other => other.fish != fish) }
 
 pub fn Notes.open_homes(self, reef: Reef, fish: Fish) -> List<Cell> {
+  claim every cell: Cell {
+    result.has(cell) == (reef.water.has(cell) and not @crossed.has(Patch { fish, cell }))
+  }
+
   reef.water.filter(cell => not @crossed.has(Patch { fish, cell }))
 }
 
 // A fish is located where it was placed, or else in the only home that it has left.
 pub fn Notes.home_of(self, reef: Reef, fish: Fish) -> Cell? {
   claim if result is some(home) { reef.water.has(home) }
+  claim if any patch in @placed { patch.fish == fish and reef.water.has(patch.cell) } {
+    result is some(cell) and @placed.has(Patch { fish, cell })
+  } else {
+    every cell: Cell { (result == cell) == (@open_homes(reef, fish) == [cell]) }
+  }
 
   for patch in @placed {
     if patch.fish == fish and reef.water.has(patch.cell) { return patch.cell }
@@ -49,6 +62,15 @@ pub fn Notes.home_of(self, reef: Reef, fish: Fish) -> Cell? {
 }
 
 pub fn Notes.located(self, puzzle: Puzzle) -> List<Patch> {
+  claim every patch: Patch {
+    result.has(patch)
+      == (patch.fish < puzzle.fish_count() and @home_of(puzzle.reef, patch.fish) == patch.cell)
+  }
+
+  claim are_different_fish(result)
+  claim (result.size == puzzle.fish_count())
+    == every fish in 0..puzzle.fish_count() { @home_of(puzzle.reef, fish) is not none }
+
   var found = List<Patch>()
   for fish in 0..puzzle.fish_count() {
     if @home_of(puzzle.reef, fish) is some(cell) { found.push(Patch { fish, cell }) }
@@ -71,7 +93,18 @@ pub fn Notes.homes(self, puzzle: Puzzle) -> List<Cell>? {
   found
 }
 
+// No clue counts as broken until every fish is located.
 pub fn Notes.broken_clues(self, puzzle: Puzzle) -> List<Clue> {
+  claim every clue: Clue {
+    result.has(clue)
+      == (puzzle.clues.has(clue)
+        and @homes(puzzle) is some(found)
+        and not clue.holds(puzzle.reef, found))
+  }
+
+  // A player whose fish are all somewhere has either won, or is shown a clue to look at again.
+  claim if @homes(puzzle) is not none { result.is_empty() == @solves(puzzle) }
+
   homes = @homes(puzzle) else return []
   puzzle.clues.filter(clue => not clue.holds(puzzle.reef, homes))
 }
