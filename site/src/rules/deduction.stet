@@ -21,9 +21,16 @@ pub spec fn is_sound(deduction: Deduction, reef: Reef, open: [List<Cell>]) -> Bo
   }
 }
 
+// It rules out at least one home, and only homes that were still open.
+pub spec fn is_progress(deduction: Deduction, open: [List<Cell>]) -> Bool {
+  homes = open.get(deduction.demand.fish) else return false
+  not deduction.ruled_out.is_empty() and every home in deduction.ruled_out { homes.has(home) }
+}
+
 fn deduce(reef: Reef, open: [List<Cell>], clue: Clue, demand: Demand) -> Deduction? {
   proved require demands_of(clue, open.size).has(demand)
   claim if result is some(found) { found.clue == clue and is_sound(found, reef, open) }
+  claim if result is some(found) { is_progress(found, open) }
 
   prove every homes: List<Cell> {
     if are_open(open, homes) and fits(reef, [clue], homes) {
@@ -43,7 +50,7 @@ fn deduce(reef: Reef, open: [List<Cell>], clue: Clue, demand: Demand) -> Deducti
 // Everything that can be ruled out in one step from here.
 pub fn deductions(reef: Reef, clues: [Clue], open: [List<Cell>]) -> List<Deduction> {
   claim every deduction in result {
-    clues.has(deduction.clue) and is_sound(deduction, reef, open)
+    clues.has(deduction.clue) and is_sound(deduction, reef, open) and is_progress(deduction, open)
   }
 
   var found = List<Deduction>()

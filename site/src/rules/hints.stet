@@ -1,7 +1,7 @@
 // A hint takes the next step from the player's own notes. The answer is only used to decide which
 // of those notes can be trusted, and the homes that a hint crosses out come from the clues.
 import ./clues { Patch, fits }
-import ./deduction { Deduction, deductions, is_sound }
+import ./deduction { Deduction, deductions, is_progress, is_sound }
 import ./demands { Need, are_open }
 import ./gardens { Fish }
 import ./grid { Cell }
@@ -32,6 +32,36 @@ spec fn contradicts_a_clue(puzzle: Puzzle, patch: Patch) -> Bool {
   }
 }
 
+// Each fish has just the homes that the player has left it, or the one where they've located it.
+spec fn is_read_from(marks: Notes, puzzle: Puzzle, left: [List<Cell>]) -> Bool {
+  every fish, homes in left {
+    homes == marks.open_homes(puzzle.reef, fish)
+      or (marks.home_of(puzzle.reef, fish) is some(home) and homes == [home])
+  }
+}
+
+spec fn adds_crosses_of(step: Deduction, before: Notes, after: Notes) -> Bool {
+  every patch: Patch {
+    is_struck = patch.fish == step.demand.fish and step.ruled_out.has(patch.cell)
+    after.crossed.has(patch) == (before.crossed.has(patch) or is_struck)
+  }
+}
+
+spec fn rubs_out(fish: Fish, cells: [Cell], before: Notes, after: Notes) -> Bool {
+  every patch: Patch {
+    is_cleared = patch.fish == fish and cells.has(patch.cell)
+    after.crossed.has(patch) == (before.crossed.has(patch) and not is_cleared)
+  }
+}
+
+spec fn only_lifts_misplaced(puzzle: Puzzle, before: Notes, after: Notes) -> Bool {
+  (every patch in after.placed { before.placed.has(patch) }) and every patch in before.placed {
+    after.placed.has(patch) or any wrong in before.placed {
+      wrong.fish == patch.fish and puzzle.answer.get(wrong.fish) != wrong.cell
+    }
+  }
+}
+
 // Makes one hint's changes to the notes, and returns the reason for them.
 pub fn give_hint(puzzle: Puzzle, edit marks: Notes) -> Hint? {
   claim every patch in marks.crossed {
@@ -44,6 +74,37 @@ pub fn give_hint(puzzle: Puzzle, edit marks: Notes) -> Hint? {
       and are_open(left, puzzle.answer)
       and is_sound(step, puzzle.reef, left)
   }
+
+  // It argues from the player's own marks, and crosses out just what that argument rules out.
+  claim if result is some(:ruled_out(step, left)) {
+    is_read_from(old marks, puzzle, left)
+      and is_progress(step, left)
+      and adds_crosses_of(step, old marks, marks)
+  } else {
+    every patch in marks.crossed { (old marks.crossed).has(patch) }
+  }
+
+  // It never places a fish, and only takes back one that was placed away from its home.
+  claim only_lifts_misplaced(puzzle, old marks, marks)
+
+  // If it says that a real home was crossed out, that's so, and it clears just the home's ring.
+  claim if result is some(:reopened(fish, center, steps)) {
+    puzzle.answer.get(fish) is some(home)
+      and (old marks.crossed).has(Patch { fish, cell: home })
+      and puzzle.reef.ring(center, steps).has(home)
+      and rubs_out(fish, puzzle.reef.ring(center, steps), old marks, marks)
+  }
+
+  // If it says that a fish was on a cross that's right, that's so, and the fish has been lifted.
+  claim if result is some(:lifted(fish)) {
+    marks.crossed == old marks.crossed
+      and (every patch in marks.placed { patch.fish != fish })
+      and any patch in old marks.placed {
+        patch.fish == fish and marks.crossed.has(patch) and puzzle.answer.get(fish) != patch.cell
+      }
+  }
+
+  claim if result is none { marks == old marks }
 
   open = List.filled_by(puzzle.fish_count(), fish => homes_left(puzzle, marks, fish))
   for fish, home in puzzle.answer {
@@ -88,6 +149,9 @@ fn follow(step: Deduction, puzzle: Puzzle, open: [List<Cell>], edit marks: Notes
     (old marks.crossed).has(patch) or contradicts_a_clue(puzzle, patch)
   }
 
+  claim adds_crosses_of(step, old marks, marks)
+  claim only_lifts_misplaced(puzzle, old marks, marks)
+
   // A sound step spares the answer, and no other placing fits the clues.
   prove not step.ruled_out.has(puzzle.answer[step.demand.fish])
   for cell in step.ruled_out { marks.cross_out(Patch { fish: step.demand.fish, cell }) }
@@ -97,6 +161,10 @@ fn follow(step: Deduction, puzzle: Puzzle, open: [List<Cell>], edit marks: Notes
 // a clue that passes through it.
 fn reopen_ring(puzzle: Puzzle, edit marks: Notes, fish: Fish) -> Hint? {
   claim every patch in marks.crossed { (old marks.crossed).has(patch) }
+  claim marks.placed == old marks.placed
+  claim if result is some(:reopened(_, middle, radius)) {
+    rubs_out(fish, puzzle.reef.ring(middle, radius), old marks, marks)
+  }
 
   home = puzzle.answer[fish]
   centers = puzzle.clues.flat_map(clue => clue.cells())

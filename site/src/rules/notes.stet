@@ -25,7 +25,13 @@ pub fn Notes.cross_out(edit self, patch: Patch) {
   @placed.retain(other => other != patch)
 }
 
-pub fn Notes.rub_out(edit self, patch: Patch) { @crossed.retain(other => other != patch) }
+pub fn Notes.rub_out(edit self, patch: Patch) {
+  claim every other: Patch {
+    @crossed.has(other) == (other != patch and (old @crossed).has(other))
+  }
+
+  @crossed.retain(other => other != patch)
+}
 
 // Does nothing if a fish has already been placed in that cell.
 pub fn Notes.place(edit self, patch: Patch) {

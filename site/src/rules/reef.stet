@@ -88,6 +88,10 @@ pub fn Reef.steps(self, from: Cell, to: Cell) -> Int { @distances[from][to] }
 
 // The water that's exactly this many steps from `center`.
 pub fn Reef.ring(self, center: Cell, steps: Int) -> List<Cell> {
+  claim every cell: Cell {
+    result.has(cell) == (@water.has(cell) and @steps(cell, center) == steps)
+  }
+
   @water.filter(cell => @steps(cell, center) == steps)
 }
 
