@@ -101,9 +101,21 @@ pub proof fn demands_follow(clue: Clue, reef: Reef, homes: [Cell]) {
   }
 }
 
+// Whether each fish that it mentions is one of these.
+pub fn Demand.is_among(self, fish_count: Size) -> Bool {
+  @fish < fish_count and match @need {
+    :level_with(rival) => rival.fish < fish_count
+    :ahead_of(rival) | :behind(rival) => rival < fish_count
+    else => true
+  }
+}
+
 // Returns false if the fish can't meet this demand from `home`, whichever open homes the others
 // take.
 pub fn Demand.allows(self, reef: Reef, open: [List<Cell>], home: Cell) -> Bool {
+  require @is_among(open.size)
+  claim never panics
+
   steps = reef.steps(home, @cell)
   match @need {
     :own_side(across) => steps < reef.steps(home, across.cell)
@@ -126,6 +138,10 @@ pub fn largest_garden(reef: Reef, open: [List<Cell>], fish: Fish, home: Cell) ->
 }
 
 fn must_own(reef: Reef, open: [List<Cell>], fish: Fish, home: Cell, cell: Cell) -> Bool {
+  claim result == every rival, others in open {
+    rival == fish or every other in others { reef.steps(home, cell) < reef.steps(other, cell) }
+  }
+
   steps = reef.steps(home, cell)
   for rival, others in open {
     if rival != fish and others.any(other => reef.steps(other, cell) <= steps) { return false }
@@ -135,6 +151,10 @@ fn must_own(reef: Reef, open: [List<Cell>], fish: Fish, home: Cell, cell: Cell) 
 }
 
 fn might_own(reef: Reef, open: [List<Cell>], fish: Fish, home: Cell, cell: Cell) -> Bool {
+  claim result == every rival, others in open {
+    rival == fish or any other in others { reef.steps(home, cell) < reef.steps(other, cell) }
+  }
+
   steps = reef.steps(home, cell)
   for rival, others in open {
     if rival != fish and others.all(other => reef.steps(other, cell) <= steps) { return false }
@@ -153,4 +173,24 @@ pub proof fn met_is_allowed(demand: Demand, reef: Reef, open: [List<Cell>], home
   claim demand.allows(reef, open, homes[demand.fish])
 
   garden_is_between(reef, open, homes, demand.fish)
+}
+
+pub spec fn are_within(few: [List<Cell>], many: [List<Cell>]) -> Bool {
+  few.size == many.size and every fish in 0..few.size {
+    every home in few[fish] { many[fish].has(home) }
+  }
+}
+
+// Giving the other fish more homes never rules one out.
+pub proof fn more_homes_allow_more(
+  demand: Demand,
+  reef: Reef,
+  few: [List<Cell>],
+  many: [List<Cell>],
+  home: Cell,
+) {
+  require are_within(few, many) and demand.is_among(few.size) and demand.allows(reef, few, home)
+  claim demand.allows(reef, many, home)
+
+  gardens_spread_apart(reef, few, many, demand.fish, home)
 }

@@ -1,12 +1,14 @@
 // A hint takes the next step from the player's own notes. The answer is only used to decide which
 // of those notes can be trusted, and the homes that a hint crosses out come from the clues.
 import ./clues { Patch, fits }
-import ./deduction { Deduction, deductions, is_progress, is_sound }
+import ./deduction { Deduction, deductions, is_dead_end, is_progress, is_sound }
 import ./demands { Need, are_open }
 import ./gardens { Fish }
 import ./grid { Cell }
 import ./notes { Notes }
 import ./puzzle { Puzzle }
+
+part proofs/hints
 
 pub type Hint =
   // `open` has the homes that each fish had left when the deduction was made.
@@ -104,7 +106,9 @@ pub fn give_hint(puzzle: Puzzle, edit marks: Notes) -> Hint? {
       }
   }
 
+  // There's always a hint until the reef is solved, whatever the player has marked.
   claim if result is none { marks == old marks }
+  claim if result is none and not puzzle.clues.is_empty() { marks.solves(puzzle) }
 
   open = List.filled_by(puzzle.fish_count(), fish => homes_left(puzzle, marks, fish))
   for fish, home in puzzle.answer {
@@ -114,6 +118,11 @@ pub fn give_hint(puzzle: Puzzle, edit marks: Notes) -> Hint? {
   if marks.placed.first_where(patch => is_stray(puzzle, marks, patch)) is some(stray) {
     marks.lift(stray.fish)
     return :lifted(stray.fish)
+  }
+
+  proof left_homes_are_water(puzzle, marks, open)
+  prove if is_dead_end(puzzle.reef, puzzle.clues, open) { marks.solves(puzzle) } by {
+    dead_end_is_solved(puzzle, marks, open)
   }
 
   easiest = try deductions(puzzle.reef, puzzle.clues, open)
@@ -162,6 +171,7 @@ fn follow(step: Deduction, puzzle: Puzzle, open: [List<Cell>], edit marks: Notes
 fn reopen_ring(puzzle: Puzzle, edit marks: Notes, fish: Fish) -> Hint? {
   claim every patch in marks.crossed { (old marks.crossed).has(patch) }
   claim marks.placed == old marks.placed
+  claim if result is none { puzzle.clues.is_empty() }
   claim if result is some(:reopened(_, middle, radius)) {
     rubs_out(fish, puzzle.reef.ring(middle, radius), old marks, marks)
   }

@@ -48,6 +48,9 @@ pub fn Notes.open_homes(self, reef: Reef, fish: Fish) -> List<Cell> {
     result.has(cell) == (reef.water.has(cell) and not @crossed.has(Patch { fish, cell }))
   }
 
+  claim result.all_distinct(cell => cell)
+
+  prove reef.water.all_distinct(cell => cell)
   reef.water.filter(cell => not @crossed.has(Patch { fish, cell }))
 }
 

@@ -13,6 +13,14 @@ pub type Puzzle {
   claim every homes: List<Cell> {
     if homes.size == @answer.size and fits(@reef, @clues, homes) { homes == @answer }
   }
+  // Deductions never run out while a fish has any other home left.
+  claim every open: List<List<Cell>> {
+    if open.size == @answer.size and deduction.is_dead_end(@reef, @clues, open) {
+      every fish, homes in open {
+        every home in homes { home == @answer[fish] }
+      }
+    }
+  }
 
 // Returns none unless the clues lead to an answer one deduction at a time, without any guessing.
 pub fn Puzzle.of(reef: Reef, clues: [Clue], fish_count: Size) -> Puzzle? {

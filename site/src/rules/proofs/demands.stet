@@ -48,3 +48,23 @@ proof fn garden_is_between(reef: Reef, open: [List<Cell>], homes: [Cell], fish: 
     if owns(reef, homes, fish, cell) { might_own(reef, open, fish, homes[fish], cell) }
   }
 }
+
+proof fn gardens_spread_apart(
+  reef: Reef,
+  few: [List<Cell>],
+  many: [List<Cell>],
+  fish: Fish,
+  home: Cell,
+) {
+  require are_within(few, many)
+  claim smallest_garden(reef, many, fish, home).size <= smallest_garden(reef, few, fish, home).size
+  claim largest_garden(reef, many, fish, home).size >= largest_garden(reef, few, fish, home).size
+
+  prove every cell in reef.water {
+    if must_own(reef, many, fish, home, cell) { must_own(reef, few, fish, home, cell) }
+  }
+
+  prove every cell in reef.water {
+    if might_own(reef, few, fish, home, cell) { might_own(reef, many, fish, home, cell) }
+  }
+}

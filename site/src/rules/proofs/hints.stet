@@ -1,0 +1,33 @@
+part of hints
+
+spec fn are_left(puzzle: Puzzle, marks: Notes, open: [List<Cell>]) -> Bool {
+  are_open(open, puzzle.answer)
+    and every fish, homes in open { homes == homes_left(puzzle, marks, fish) }
+}
+
+proof fn left_homes_are_water(puzzle: Puzzle, marks: Notes, open: [List<Cell>]) {
+  require are_left(puzzle, marks, open)
+  claim every homes in open { deduction.is_part_of(puzzle.reef, homes) }
+}
+
+proof fn dead_end_is_solved(puzzle: Puzzle, marks: Notes, open: [List<Cell>]) {
+  require are_left(puzzle, marks, open) and is_dead_end(puzzle.reef, puzzle.clues, open)
+  require every patch in marks.placed { not is_stray(puzzle, marks, patch) }
+  claim marks.solves(puzzle)
+
+  prove every fish, home in puzzle.answer { marks.home_of(puzzle.reef, fish) == home } by {
+    prove every cell in open[fish] { cell == home }
+    last_home_is_found(puzzle, marks, fish)
+  }
+}
+
+proof fn last_home_is_found(puzzle: Puzzle, marks: Notes, fish: Fish) {
+  require fish < puzzle.fish_count() and homes_left(puzzle, marks, fish).has(puzzle.answer[fish])
+  require every cell in homes_left(puzzle, marks, fish) { cell == puzzle.answer[fish] }
+  require every patch in marks.placed { not is_stray(puzzle, marks, patch) }
+  claim marks.home_of(puzzle.reef, fish) == puzzle.answer[fish]
+
+  left = homes_left(puzzle, marks, fish)
+  prove left.size < 2 or left[0] != left[1]
+  prove left == [puzzle.answer[fish]]
+}
