@@ -1,9 +1,18 @@
 // Who owns each cell, once every fish has a home. A list of homes has one cell for each fish.
-import ./grid { Cell }
+import ./grid { Cell, touches }
 import ./reef { Reef }
 
 // A fish is its position in the list of homes.
 pub type Fish = Size
+
+// No two fish share a home, or live side by side.
+pub spec fn are_apart(homes: [Cell]) -> Bool {
+  every later in 0..homes.size {
+    every earlier in 0..later {
+      homes[earlier] != homes[later] and not touches(homes[earlier], homes[later])
+    }
+  }
+}
 
 // A cell belongs to the fish that can swim there in fewer steps than any other.
 pub fn owns(reef: Reef, homes: [Cell], fish: Fish, cell: Cell) -> Bool {

@@ -24,6 +24,10 @@ pub type Puzzle {
 
 // Returns none unless the clues lead to an answer one deduction at a time, without any guessing.
 pub fn Puzzle.of(reef: Reef, clues: [Clue], fish_count: Size) -> Puzzle? {
+  claim if result is some(made) {
+    made.reef == reef and made.clues == clues and made.answer.size == fish_count
+  }
+
   open = deduction.narrow(reef, clues, fish_count)
   if open.any(homes => homes.size != 1) { return none }
   answer = open.map(homes => homes[0])
