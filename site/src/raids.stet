@@ -1,23 +1,74 @@
 // On the finished reef, a grazer wanders into a garden, and its owner chases it out.
-import ./rules/gardens { Fish, owns }
+import ./rules/depths { Dive }
+import ./rules/gardens { Fish, are_apart, owns }
+import ./rules/generator { generate }
 import ./rules/grid { Cell }
 import ./rules/puzzle { Puzzle }
+import ./rules/reef { is_swim }
+
+part proofs/raids
 
 // Both fish keep to `route`, which leads from the owner's home to water outside its garden. `edge`
 // is the position in it of the garden's last cell.
 pub data Raid { route: List<Cell>, edge: Int }
 
+// It's a swim from the fish's home, which is in its garden up to `edge` and then goes two cells on.
+spec fn leaves_garden(raid: Raid, puzzle: Puzzle, fish: Fish) -> Bool {
+  home = puzzle.answer.get(fish) else return false
+  raid.edge >= 0
+    and raid.route.size == raid.edge + 3
+    and is_swim(puzzle.reef, raid.route, home, raid.route[raid.edge + 2])
+    and every at, cell in raid.route {
+      owns(puzzle.reef, puzzle.answer, fish, cell) == (at <= raid.edge)
+    }
+}
+
 // These are the few that end farthest from any home, so that raids seldom run into each other.
 pub fn raids_on(puzzle: Puzzle, fish: Fish) -> List<Raid> {
-  var found = puzzle.reef.water.filter_map(exit => {
-    route = puzzle.reef.route(puzzle.answer[fish], exit)
-    owned = route.count(cell => owns(puzzle.reef, puzzle.answer, fish, cell))
-    if route.size - owned == 2 { Raid { route, edge: owned - 1 } } else { none }
-  })
+  require fish < puzzle.fish_count()
+  claim if are_apart(puzzle.answer) {
+    every raid in result { leaves_garden(raid, puzzle, fish) }
+  }
+
+  claim if are_apart(puzzle.answer) and puzzle.fish_count() >= 2 { not result.is_empty() }
+
+  routes = puzzle.reef.water.map(exit => puzzle.reef.route(puzzle.answer[fish], exit))
+  prove if are_apart(puzzle.answer) and puzzle.fish_count() >= 2 {
+    any route in routes { route.size - count_owned(puzzle, fish, route) == 2 }
+  } by {
+    some_route_leaves(puzzle, fish)
+  }
+
+  var found = List<Raid>()
+  for index, route in routes {
+    invariant if found.is_empty() {
+      every at in 0..index { routes[at].size - count_owned(puzzle, fish, routes[at]) != 2 }
+    }
+
+    invariant if are_apart(puzzle.answer) {
+      every raid in found { leaves_garden(raid, puzzle, fish) }
+    }
+
+    proof garden_comes_first(puzzle, fish, route)
+    proof home_is_owned(puzzle, fish)
+    owned = count_owned(puzzle, fish, route)
+    if route.size - owned == 2 { found.push(Raid { route, edge: owned - 1 }) }
+  }
 
   found.sort_by(raid => -clearance(puzzle, raid.route[raid.route.size - 1]))
   found.truncate(4)
   found
+}
+
+// The ending takes each fish's raids in turn, so it would panic if one had none.
+pub proof fn every_fish_has_a_raid(dive: Dive, fish: Fish) {
+  claim if generate(dive) returns board and fish < dive.depth.fish_count {
+    if raids_on(board, fish) returns planned { not planned.is_empty() }
+  }
+}
+
+fn count_owned(puzzle: Puzzle, fish: Fish, cells: [Cell]) -> Int {
+  cells.count(cell => owns(puzzle.reef, puzzle.answer, fish, cell))
 }
 
 fn clearance(puzzle: Puzzle, cell: Cell) -> Int {

@@ -109,12 +109,24 @@ pub fn Reef.route(self, from: Cell, to: Cell) -> List<Cell> {
   require @water.has(from) and @water.has(to)
   claim is_swim(self, result, from, to)
   claim result.size - 1 == @steps(from, to)
+  claim every at, cell in result { @steps(from, cell) == at }
+  decreases @steps(from, to)
 
   if to == from { return [from] }
-  back = @water.first_where(cell => touches(cell, to) and @steps(from, cell) < @steps(from, to))
-  var cells = @route(from, back else panic("every cell has a way back"))
+  var cells = @route(from, @step_back(from, to))
   cells.push(to)
   cells
+}
+
+// The cell before `to` on its route.
+pub fn Reef.step_back(self, from: Cell, to: Cell) -> Cell {
+  require @water.has(from) and @water.has(to) and from != to
+  claim @water.has(result)
+    and touches(result, to)
+    and 0 <= @steps(from, result) == @steps(from, to) - 1
+
+  @water.first_where(cell => touches(cell, to) and @steps(from, cell) < @steps(from, to))
+    else panic("every cell has a way back")
 }
 
 pub proof fn no_swim_is_shorter(reef: Reef, cells: [Cell], from: Cell, to: Cell) {
