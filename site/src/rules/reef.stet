@@ -110,7 +110,6 @@ pub fn Reef.route(self, from: Cell, to: Cell) -> List<Cell> {
   claim is_swim(self, result, from, to)
   claim result.size - 1 == @steps(from, to)
   claim every at, cell in result { @steps(from, cell) == at }
-  decreases @steps(from, to)
 
   if to == from { return [from] }
   var cells = @route(from, @step_back(from, to))
