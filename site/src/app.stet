@@ -3,11 +3,14 @@ import site
 import widgets/tooltips { Tooltips }
 import ./backdrop { Backdrop }
 import ./chart { Chart }
+import ./draw/lettering { CanvasLettering, Lettering }
 import ./game
 import ./guide { Guide, Legend }
 import ./keyboard
 import ./panel { Panel }
 import ./stage { Stage }
+
+with Lettering = CanvasLettering {}
 
 const config = site.Config { base: "./" }
 

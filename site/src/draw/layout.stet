@@ -14,6 +14,9 @@ pub fn Point.length(self) -> F64 { @x.hypot(@y) }
 pub fn Point.angle(self) -> F64 { @y.atan2(@x) }
 pub fn Point.toward(self, other: Point, share: F64) -> Point { self + (other - self) * share }
 
+// A letter or a number. `size` is its font's.
+pub data Label { text: Text, center: Point, size: F64 }
+
 pub fn polar(angle: F64, length: F64) -> Point {
   Point { x: angle.cos() * length, y: angle.sin() * length }
 }

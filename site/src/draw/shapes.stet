@@ -1,7 +1,8 @@
 // The few shapes that everything else is drawn with.
 import browser
 import math { tau }
-import ./layout { Point, corner_angle, polar }
+import ./layout { Label, Point, corner_angle, polar }
+import ./lettering { Lettering }
 
 pub type Pen = CanvasRenderingContext2D
 
@@ -49,10 +50,7 @@ pub fn hexagon(pen: Pen, center: Point, size: F64, color: Str) {
 }
 
 pub fn label(pen: Pen, text: Str, center: Point, size: F64, color: Str) {
-  pen.font = "700 {size}px ui-rounded, system-ui, sans-serif"
-  pen.text_align = :center
-  pen.fill_style = color
-  pen.fill_text(text, center.x, center.y + size * 0.36)
+  Lettering.write(pen, Label { text, center, size }, color)
 }
 
 // Paints with the origin moved to `center`, and the x axis turned to `angle`.

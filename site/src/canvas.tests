@@ -1,0 +1,227 @@
+// Reads the reef's canvas back at every depth, and compares it with the proved rules.
+import json
+import test_tabs { BrowserTab, TestColor, css, open_blank_tab, wait }
+import ./diver { headline, lemon, sapphire, select }
+import ./draw/layout { Camera, Label, Point, cell_under, center_of }
+import ./draw/lettering { Lettering }
+import ./draw/shapes { Pen, ink }
+import ./lesson { illustrating }
+import ./logbook { Logbook }
+import ./rules/clues { Clue, Patch }
+import ./rules/depths { Dive }
+import ./rules/gardens { Fish, claimants }
+import ./rules/generator { generate }
+import ./rules/grid { Cell }
+import ./rules/hints { give_hint }
+import ./rules/notes { Notes }
+import ./rules/puzzle { Puzzle }
+import ./rules/sketches { at, cells, names }
+import ./species { color_of, name_of }
+
+// It paints nothing, so a label's place shows what the label would be written on.
+type UnpaintedLettering {}
+
+UnpaintedLettering is Lettering {
+  fn write(self, _pen: Pen, _label: Label, _color: Str) {}
+}
+
+with test_tabs, Lettering = UnpaintedLettering {}
+
+const initials = ["L", "S", "G", "H", "T"]
+
+const paints = [
+  lemon,
+  sapphire,
+  TestColor { r: 255, g: 138, b: 61, a: 255 },
+  TestColor { r: 244, g: 247, b: 245, a: 255 },
+  TestColor { r: 255, g: 138, b: 216, a: 255 },
+]
+
+data Screen { tab: BrowserTab, dive: Dive, board: Puzzle, camera: Camera }
+
+// With reduced motion, one frame shows the rings fully spread.
+fn open_reef(code: Str) -> Screen {
+  dive = Dive.from_code(code) else panic("there's no such reef")
+  tab = open_blank_tab()
+  tab.set_reduced_motion(true)
+  tab.set_frame_rate(1)
+  tab.visit("/?reef={code}")
+  box = tab.bounding_box(css("#reef"))
+  camera = Camera.fitting(dive.depth, Point { x: box.width, y: box.height })
+  Screen { tab, dive, board: generate(dive), camera }
+}
+
+fn Screen.paint_at(self, point: Point) -> TestColor {
+  pixel = @camera.to_pixels(point)
+  @tab.color_at(css("#reef"), pixel.x, pixel.y)
+}
+
+fn Screen.click(self, cell: Cell) {
+  pixel = @camera.to_pixels(center_of(cell))
+  @tab.point_at(css("#reef"), pixel.x, pixel.y)
+  @tab.pointer_down()
+  @tab.pointer_up()
+}
+
+fn Screen.place_all(self, homes: [Cell]) {
+  @tab.click("Place")
+  for fish, home in homes {
+    select(@tab, name_of(fish))
+    @click(home)
+  }
+}
+
+data Written { label: Label, color: Text }
+
+// What's written in the next second, without the repeats from one frame to the next.
+fn next_writing() -> List<Written> {
+  earlier = Lettering.write.calls.size
+  wait(1s)
+  var found = List<Written>()
+  for call in Lettering.write.calls[earlier..] {
+    written = Written { label: call.args.label, color: call.args.color }
+    if not found.has(written) { found.push(written) }
+  }
+
+  found
+}
+
+// Something that a clue has to say, on its fish's color and close to this point.
+data Sign { text: Text, fish: Fish, near: Point }
+
+fn signs_of(clue: Clue) -> List<Sign> {
+  match clue {
+    :border(near, far) => [beside_border(near, far), beside_border(far, near)]
+    :dispute(cell, first, second) => [
+      initial(first, center_of(cell) + Point { x: -13.0 }),
+      initial(second, center_of(cell) + Point { x: 13.0 }),
+    ]
+    :garden(patch, size) => [
+      initial(patch.fish, center_of(patch.cell) + Point { y: -11.0 }),
+      Sign { text: "{size}", fish: patch.fish, near: center_of(patch.cell) + Point { y: 6.0 } },
+    ]
+  }
+}
+
+fn initial(fish: Fish, near: Point) -> Sign { Sign { text: initials[fish], fish, near } }
+
+fn beside_border(own: Patch, across: Patch) -> Sign {
+  initial(own.fish, center_of(own.cell).toward(center_of(across.cell), 0.37))
+}
+
+fn Screen.expect_clues(self, writing: [Written]) {
+  signs = @board.clues.flat_map(signs_of)
+  inked = writing.filter(it => it.color == ink).map(it => it.label)
+  expect inked.size == signs.size
+  for sign in signs {
+    there = inked.filter(label => (label.center - sign.near).length() < 2.0 and label.size >= 12.0)
+    expect there.map(label => label.text) == [sign.text]
+    expect @paint_at(sign.near) == paints[sign.fish]
+  }
+}
+
+fn numbered(cell: Cell, text: Str, color: Str) -> Text { "{grid.name_of(cell)}={text} {color}" }
+
+// The rings' numbers, by the cells that they're drawn in.
+fn Screen.numbers(self, writing: [Written]) -> List<Text> {
+  found = writing.filter(it => it.color != ink and it.label.size >= 12.0).map(it => {
+    cell = cell_under(@dive.depth, it.label.center) else panic("a number is off the reef")
+    numbered(cell, it.label.text, it.color)
+  })
+
+  found.sorted()
+}
+
+fn middle(clue: Clue) -> Point {
+  match clue {
+    :border(near, far) => center_of(near.cell).toward(center_of(far.cell), 0.5)
+    :dispute(cell, _, _) => center_of(cell)
+    :garden(patch, _) => center_of(patch.cell)
+  }
+}
+
+test "every clue is drawn in its place, with its fish's letters and colors, and its size" {
+  set_time_limit(120s)
+  screen = open_reef(each("pool-1", "lagoon-9999", "channels-9999", "maze-4", "maze-9999"))
+  screen.expect_clues(next_writing())
+}
+
+test "measuring writes its steps on every cell of water" {
+  set_time_limit(120s)
+  screen = open_reef("maze-9999")
+  reef = screen.board.reef
+  screen.tab.click("Measure")
+  screen.click(at("A1"))
+  expect reef.steps(at("I10"), at("A1")) > 10
+  expect screen.numbers(next_writing())
+    == reef.water.map(cell => numbered(cell, "{reef.steps(cell, at("A1"))}", "#c9fbf1")).sorted()
+}
+
+test "each hint in a maze lights its clue, numbers its homes, and saves just its own crosses" {
+  set_time_limit(240s)
+  screen = open_reef("maze-9999")
+  var marks = Notes {}
+  while give_hint(screen.board, edit marks) is some(hint) {
+    :ruled_out(step, _) = hint else panic("there's no wrong mark to mend")
+    shown = illustrating(screen.board.reef, hint) else panic("it has rings")
+    screen.tab.click("Hint")
+    writing = next_writing()
+    screen.expect_clues(writing)
+    expect screen.numbers(writing)
+      == shown.counts.map(it => numbered(it.cell, "{it.steps}", it.color)).sorted()
+    expect screen.board.clues.filter(clue => screen.has_halo(clue)) == [step.clue]
+    expect headline(screen.tab).starts_with("{step.ruled_out.size} home")
+    expect headline(screen.tab).ends_with("for {name_of(step.demand.fish)}")
+    saved = json.decode<Logbook>(screen.tab.stored(:local, "logbook") else "")
+    expect marks.solves(screen.board) or saved.entry(screen.dive).notes == marks
+  }
+
+  expect screen.tab.is_visible("Finish")
+}
+
+// A number can cover a part of the halo's white rim, so this looks at both sides.
+fn Screen.has_halo(self, clue: Clue) -> Bool {
+  [-25.3, 25.3].any(x => {
+    paint = @paint_at(middle(clue) + Point { x, y: -25.3 })
+    min(paint.r, paint.b) > 190 and paint.a > 170
+  })
+}
+
+const tints = [(210, 180, 20), (80, 115, 230), (240, 90, 10), (180, 195, 200), (220, 80, 170)]
+
+// The fish whose garden's tint is on this cell. Clues and fish leave at least one of these spots
+// bare.
+fn Screen.tint_on(self, cell: Cell) -> Fish? {
+  for y in [38.0, -38.0] {
+    paint = @paint_at(center_of(cell) + Point { y })
+    found = tints.find_where(
+      ((r, g, b)) => (paint.r - r).abs() + (paint.g - g).abs() + (paint.b - b).abs() < 6
+    )
+    if found is some(fish) { return fish }
+  }
+
+  none
+}
+
+test "five misplaced fish each get their garden, and each clue gets its verdict" {
+  set_time_limit(120s)
+  screen = open_reef("maze-9999")
+  (reef, homes) = (screen.board.reef, cells("F6 G3 A1 B3 I6"))
+  screen.place_all(homes)
+  screen.expect_clues(next_writing())
+  for cell in reef.water {
+    expect screen.tint_on(cell)
+      == if claimants(reef, homes, cell) is [owner] { some(owner) } else { none }
+  }
+
+  for clue in screen.board.clues {
+    badge = screen.paint_at(middle(clue) + Point { x: 20.0, y: -27.0 })
+    expect badge == if clue.holds(reef, homes) { kept } else { broken }
+  }
+
+  expect screen.board.clues.count(clue => clue.holds(reef, homes)) == 4
+  expect headline(screen.tab) == "That fits 4 of the 7 clues"
+}
+
+const kept = TestColor { r: 91, g: 229, b: 143, a: 255 }
+const broken = TestColor { r: 255, g: 84, b: 104, a: 255 }
