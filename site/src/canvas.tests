@@ -5,6 +5,7 @@ import ./diver { headline, lemon, sapphire, select }
 import ./draw/layout { Camera, Label, Point, cell_under, center_of }
 import ./draw/lettering { Lettering }
 import ./draw/shapes { Pen, ink }
+import ./draw/spots { labels_of, verdict_spot }
 import ./lesson { illustrating }
 import ./logbook { Logbook }
 import ./rules/clues { Clue, Patch }
@@ -44,7 +45,7 @@ fn open_reef(code: Str) -> Screen {
   dive = Dive.from_code(code) else panic("there's no such reef")
   tab = open_blank_tab()
   tab.set_reduced_motion(true)
-  tab.set_frame_rate(1)
+  tab.set_frame_rate(4)
   tab.visit("/?reef={code}")
   box = tab.bounding_box(css("#reef"))
   camera = Camera.fitting(dive.depth, Point { x: box.width, y: box.height })
@@ -73,10 +74,10 @@ fn Screen.place_all(self, homes: [Cell]) {
 
 data Written { label: Label, color: Text }
 
-// What's written in the next second, without the repeats from one frame to the next.
+// What the next frame writes. A wait can draw several that are alike, so repeats are left out.
 fn next_writing() -> List<Written> {
   earlier = Lettering.write.calls.size
-  wait(1s)
+  wait(250ms)
   var found = List<Written>()
   for call in Lettering.write.calls[earlier..] {
     written = Written { label: call.args.label, color: call.args.color }
@@ -146,6 +147,34 @@ test "every clue is drawn in its place, with its fish's letters and colors, and 
   screen.expect_clues(next_writing())
 }
 
+fn Screen.expect_no_label_hidden(self) {
+  writing = next_writing()
+  @expect_clues(writing)
+  for written in writing.filter(it => it.color == ink) {
+    (center, reach) = (written.label.center, written.label.size * 0.22)
+    paper = @paint_at(center)
+    for (x, y) in [(reach, 0.0), (-reach, 0.0), (0.0, reach), (0.0, -reach)] {
+      expect @paint_at(center + Point { x, y }) == paper
+    }
+  }
+}
+
+// In this reef, a garden's size and a border share C2.
+test "a ring's number doesn't hide a clue" {
+  screen = open_reef("pool-36")
+  screen.tab.click("Measure")
+  screen.click(at("C4"))
+  screen.expect_no_label_hidden()
+  screen.tab.click("Hint")
+  screen.expect_no_label_hidden()
+}
+
+test "one clue's verdict doesn't hide another clue" {
+  screen = open_reef("pool-17")
+  screen.place_all(screen.board.answer.reversed())
+  screen.expect_no_label_hidden()
+}
+
 test "measuring writes its steps on every cell of water" {
   set_time_limit(120s)
   screen = open_reef("maze-9999")
@@ -158,7 +187,7 @@ test "measuring writes its steps on every cell of water" {
 }
 
 test "each hint in a maze lights its clue, numbers its homes, and saves just its own crosses" {
-  set_time_limit(240s)
+  set_time_limit(5m)
   screen = open_reef("maze-9999")
   var marks = Notes {}
   while give_hint(screen.board, edit marks) is some(hint) {
@@ -215,7 +244,9 @@ test "five misplaced fish each get their garden, and each clue gets its verdict"
   }
 
   for clue in screen.board.clues {
-    badge = screen.paint_at(middle(clue) + Point { x: 20.0, y: -27.0 })
+    spot = verdict_spot(clue, screen.board.clues.flat_map(labels_of))
+    expect (spot.center - middle(clue)).length() < 29.0
+    badge = screen.paint_at(spot.center + Point { y: -7.0 })
     expect badge == if clue.holds(reef, homes) { kept } else { broken }
   }
 

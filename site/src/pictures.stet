@@ -1,9 +1,10 @@
 // Small pictures for the page's controls, which are painted just as they are on the reef.
 import browser
-import ./draw/clue_marks { draw_clue, middle_of }
+import ./draw/clue_marks { draw_clue }
 import ./draw/example { draw_example }
 import ./draw/fish { Pose, draw_damselfish }
 import ./draw/layout { Point }
+import ./draw/spots { middle_of }
 import ./rules/clues { Clue }
 import ./rules/gardens { Fish }
 

@@ -1,6 +1,8 @@
 // Goes through the published reefs, to check what can't be proved of them.
 import crc
 import parallel
+import /site/src/draw/layout { Label, Point }
+import /site/src/draw/spots { Spot, count_spots, covered_cells, labels_of, verdict_spot }
 import /site/src/raids { raids_on }
 import /site/src/rules/clues { Clue }
 import /site/src/rules/depths { Depth, Dive, ReefNumber }
@@ -41,7 +43,31 @@ fn fault_in(board: Puzzle) -> Literal? {
   }
 
   if not is_finished_by_hints(board) { return "hints don't finish it" }
+  if can_hide_a_clue(board) { return "a verdict or a ring's number can hide a clue" }
   none
+}
+
+// A cell can get one number or two, and the player can put a fish in any.
+fn can_hide_a_clue(board: Puzzle) -> Bool {
+  labels = board.clues.flat_map(labels_of)
+  covered = covered_cells(board.clues, [])
+  var marks = board.clues.map(clue => verdict_spot(clue, labels))
+  for cell in board.reef.water {
+    for how_many in [1, 2] {
+      marks += count_spots(cell, how_many, covered.has(cell), labels)
+      marks += count_spots(cell, how_many, true, labels)
+    }
+  }
+
+  marks.any(mark => labels.any(label => hides(mark, label)))
+}
+
+fn hides(mark: Spot, label: Label) -> Bool {
+  shares = [-0.3, 0.0, 0.3]
+  shares.any(across => shares.any(down => {
+    offset = Point { x: across * F64(label.text.size), y: down } * label.size
+    (label.center + offset - mark.center).length() < mark.radius
+  }))
 }
 
 fn is_finished_by_hints(board: Puzzle) -> Bool {

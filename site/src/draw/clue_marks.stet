@@ -2,17 +2,21 @@ import browser
 import math { pi }
 import ../rules/clues { Clue, Patch }
 import ../rules/gardens { Fish }
-import ../species { color_of, initial_of }
-import ./layout { Point, center_of, polar }
-import ./shapes { Pen, disc, ink, label, line, outline, placed }
+import ../species { color_of }
+import ./layout { Label, Point, center_of }
+import ./lettering { Lettering }
+import ./shapes { Pen, disc, ink, line, outline, placed }
+import ./spots { labels_of, middle_of, verdict_spot }
 
 pub fn draw_clue(pen: Pen, clue: Clue) {
   center = middle_of(clue)
   match clue {
     :border(near, far) => draw_border(pen, center, near, far)
     :dispute(_, first, second) => draw_dispute(pen, center, first, second)
-    :garden(patch, size) => draw_size(pen, center, patch.fish, size)
+    :garden(patch, _) => draw_size(pen, center, patch.fish)
   }
+
+  for label in labels_of(clue) { Lettering.write(pen, label, ink) }
 }
 
 // A pulsing halo for the clue that a hint is about.
@@ -21,19 +25,14 @@ pub fn draw_spotlight(pen: Pen, clue: Clue, seconds: F64) {
   outline(pen, 2.0, "white")
 }
 
-pub fn draw_verdict(pen: Pen, clue: Clue, is_kept: Bool) {
-  badge = middle_of(clue) + Point { x: 20.0, y: -20.0 }
-  disc(pen, badge, 10.5, if is_kept { "#5be58f" } else { "#ff5468" })
+pub fn draw_verdict(pen: Pen, clue: Clue, is_kept: Bool, labels: [Label]) {
+  badge = verdict_spot(clue, labels)
+  disc(pen, badge.center, badge.radius, if is_kept { "#5be58f" } else { "#ff5468" })
   outline(pen, 2.0, ink)
-  placed(pen, badge, 0.0, () => {
+  placed(pen, badge.center, 0.0, () => {
     pen.line_width = 2.5
     pen.stroke(Path2D(if is_kept { "M-4.5 0L-1 4L4.5-3.5" } else { "M-4-4L4 4M4-4L-4 4" }))
   })
-}
-
-pub fn middle_of(clue: Clue) -> Point {
-  cells = clue.cells()
-  center_of(cells[0]).toward(center_of(cells[cells.size - 1]), 0.5)
 }
 
 // A fence along the edge, with a lettered tab in each owner's cell.
@@ -48,8 +47,6 @@ fn draw_border(pen: Pen, center: Point, near: Patch, far: Patch) {
       pen.close_path()
       fill_token(pen, side.fish)
     })
-
-    label(pen, initial_of(side.fish), center + polar(inward, 11.5), 14.0, ink)
   }
 }
 
@@ -59,7 +56,6 @@ fn draw_dispute(pen: Pen, center: Point, first: Fish, second: Fish) {
     pen.begin_path()
     pen.arc(center.x, center.y, 23, side - pi / 2.0, side + pi / 2.0)
     fill_token(pen, fish)
-    label(pen, initial_of(fish), center + polar(side, 13.5), 14.0, ink)
   }
 
   disc(pen, center, 7.0, ink)
@@ -68,12 +64,10 @@ fn draw_dispute(pen: Pen, center: Point, first: Fish, second: Fish) {
   }
 }
 
-fn draw_size(pen: Pen, center: Point, fish: Fish, size: Size) {
+fn draw_size(pen: Pen, center: Point, fish: Fish) {
   pen.begin_path()
   pen.round_rect(center.x - 20.0, center.y - 21.0, 40, 42, 9)
   fill_token(pen, fish)
-  label(pen, initial_of(fish), center + Point { y: -11.0 }, 12.0, ink)
-  label(pen, "{size}", center + Point { y: 6.0 }, 21.0, ink)
 }
 
 fn fill_token(pen: Pen, fish: Fish) {

@@ -10,9 +10,9 @@ import ./fish { draw_damselfish, hovering }
 import ./garden_marks { draw_plot }
 import ./layout { center_of }
 import ./rings { draw_counts }
-import ./scene { covered_cells }
 import ./scenery { draw_scenery }
 import ./shapes { Pen }
+import ./spots { covered_cells, labels_of }
 
 const board = grid.cells(7, 3)
 const coral = [cell_at(2, 0), cell_at(2, 1)]
@@ -39,7 +39,8 @@ pub fn draw_example(pen: Pen) {
   }
 
   for clue in shown { draw_clue(pen, clue) }
-  draw_counts(pen, reef, plots.map(count_on), covered_cells(shown, homes), F64.infinity())
+  labels = shown.flat_map(labels_of)
+  draw_counts(pen, reef, plots.map(count_on), covered_cells(shown, homes), labels, F64.infinity())
 }
 
 fn count_on(plot: Plot) -> Count {

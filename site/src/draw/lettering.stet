@@ -3,7 +3,9 @@ import browser
 import ./layout { Label }
 import ./shapes { Pen }
 
-pub port Lettering { write(pen: Pen, label: Label, color: Str) }
+pub port Lettering {
+  write(pen: Pen, label: Label, color: Str)
+}
 
 pub data CanvasLettering {}
 

@@ -3,9 +3,11 @@ import browser
 import ../lesson { Count, Lesson }
 import ../rules/grid { Cell, touches }
 import ../rules/reef { Reef }
-import ./layout { Point, center_of }
+import ./layout { Label, center_of }
+import ./lettering { Lettering }
 import ./scenery { tile_size }
-import ./shapes { Pen, disc, faded, hexagon, ink, label, outline, trace_hexagon }
+import ./shapes { Pen, disc, faded, hexagon, ink, outline, trace_hexagon }
+import ./spots { Spot, count_spots }
 
 const steps_a_second = 8.0
 
@@ -70,34 +72,26 @@ fn draw_ring(pen: Pen, ring: [Cell], color: Str, glow: F64) {
   faded(pen, 0.26 + 0.5 * glow, () => outline(pen, 7.0 + 7.0 * glow, color))
 }
 
-// A cell's numbers sit side by side. They move down in a cell that's `covered` by a fish or a clue.
-pub fn draw_counts(pen: Pen, reef: Reef, counts: [Count], covered: [Cell], age: F64) {
+// The numbers keep clear of the clues' `labels`, and of the middle of each cell that's `covered`.
+pub fn draw_counts(
+  pen: Pen,
+  reef: Reef,
+  counts: [Count],
+  covered: [Cell],
+  labels: [Label],
+  age: F64,
+) {
   for cell in reef.water {
     here = counts.filter(count => count.cell == cell)
-    size = if here.size == 1 { 14.0 } else { 11.0 }
-    for index, count in here {
-      offset = Point {
-        x: F64(2 * index + 1 - here.size) * size,
-        y: if covered.has(cell) { 31.0 } else { 0.0 },
-      }
-
-      faded(
-        pen,
-        arrival(count.steps, age),
-        () => draw_count(pen, center_of(cell) + offset, size, count),
-      )
+    for index, spot in count_spots(cell, here.size, covered.has(cell), labels) {
+      faded(pen, arrival(here[index].steps, age), () => draw_count(pen, spot, here[index]))
     }
   }
 }
 
-fn draw_count(pen: Pen, center: Point, size: F64, count: Count) {
-  disc(pen, center, size, ink)
+fn draw_count(pen: Pen, spot: Spot, count: Count) {
+  disc(pen, spot.center, spot.radius, ink)
   outline(pen, 1.5, count.color)
-  label(
-    pen,
-    "{count.steps}",
-    center,
-    size * (if count.steps < 10 { 1.35 } else { 1.15 }),
-    count.color,
-  )
+  size = spot.radius * (if count.steps < 10 { 1.35 } else { 1.15 })
+  Lettering.write(pen, Label { text: "{count.steps}", center: spot.center, size }, count.color)
 }

@@ -14,6 +14,7 @@ import ./pencil_marks { draw_crosses, draw_dots }
 import ./rings { draw_counts, draw_rings }
 import ./scenery { tile_size }
 import ./shapes { Pen, outline, trace_hexagon }
+import ./spots { covered_cells, labels_of }
 
 pub data Scene {
   // The homes that each fish has left.
@@ -46,17 +47,13 @@ pub fn draw_scene(pen: Pen, puzzle: Puzzle, scene: Scene, seconds: F64, age: F64
 
   // Clues go on top, so that no fish can hide one.
   for clue in puzzle.clues { draw_clue(pen, clue) }
+  labels = puzzle.clues.flat_map(labels_of)
   if scene.broken is some(broken) {
-    for clue in puzzle.clues { draw_verdict(pen, clue, not broken.has(clue)) }
+    for clue in puzzle.clues { draw_verdict(pen, clue, not broken.has(clue), labels) }
   }
 
   if scene.lesson is some(lesson) {
-    draw_counts(pen, puzzle.reef, lesson.counts, covered_cells(puzzle.clues, scene.located), age)
+    covered = covered_cells(puzzle.clues, scene.located)
+    draw_counts(pen, puzzle.reef, lesson.counts, covered, labels, age)
   }
-}
-
-// The cells that have something drawn in their middle.
-pub fn covered_cells(shown: [Clue], located: [Patch]) -> List<Cell> {
-  tokens = shown.filter(clue => clue is not :border(_, _))
-  tokens.flat_map(clue => clue.cells()) + located.map(home => home.cell)
 }

@@ -1,8 +1,7 @@
 // The few shapes that everything else is drawn with.
 import browser
 import math { tau }
-import ./layout { Label, Point, corner_angle, polar }
-import ./lettering { Lettering }
+import ./layout { Point, corner_angle, polar }
 
 pub type Pen = CanvasRenderingContext2D
 
@@ -47,10 +46,6 @@ pub fn hexagon(pen: Pen, center: Point, size: F64, color: Str) {
   trace_hexagon(pen, center, size)
   pen.fill_style = color
   pen.fill()
-}
-
-pub fn label(pen: Pen, text: Str, center: Point, size: F64, color: Str) {
-  Lettering.write(pen, Label { text, center, size }, color)
 }
 
 // Paints with the origin moved to `center`, and the x axis turned to `angle`.
