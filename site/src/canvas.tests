@@ -256,3 +256,37 @@ test "five misplaced fish each get their garden, and each clue gets its verdict"
 
 const kept = TestColor { r: 91, g: 229, b: 143, a: 255 }
 const broken = TestColor { r: 255, g: 84, b: 104, a: 255 }
+
+test "a maze's coral is drawn where it is" {
+  screen = open_reef("maze-9999")
+  wait(250ms)
+  for cell in grid.cells(11, 9) {
+    pixel = screen.camera.to_pixels(center_of(cell))
+    paint = screen.tab.color_at(css("#scenery"), pixel.x, pixel.y)
+    expect (paint.r < paint.g) == screen.board.reef.water.has(cell)
+  }
+}
+
+// A humbug is striped, so this looks at two places on each fish.
+fn Screen.is_at_home(self, fish: Fish) -> Bool {
+  [-6.0, 6.0].any(
+    x => @paint_at(center_of(@board.answer[fish]) + Point { x, y: -2.0 }) == paints[fish]
+  )
+}
+
+test "on a finished maze, each of the five owners leaves home for a chase, and comes back" {
+  set_time_limit(5m)
+  screen = open_reef("maze-4")
+  screen.place_all(screen.board.answer)
+  screen.tab.set_reduced_motion(false)
+  var seen: List<Text> = List.filled(5, "")
+  for _ in 0..32 {
+    wait(500ms)
+    for fish in 0..5 {
+      state = if screen.is_at_home(fish) { "home " } else { "away " }
+      if not seen[fish].ends_with(state) { seen[fish].add(state) }
+    }
+  }
+
+  for states in seen { expect states.starts_with("home away home") }
+}

@@ -23,11 +23,20 @@ pub data Lesson {
 }
 
 pub fn measuring(reef: Reef, center: Cell) -> Lesson {
+  claim result.center == center and result.counts.size == reef.water.size
+  claim every at, count in result.counts {
+    count.cell == reef.water[at] and count.steps == reef.steps(count.cell, center)
+  }
+
   color: Literal = "#c9fbf1"
   Lesson { center, color, counts: counts_to(reef, center, reef.water, color) }
 }
 
 pub fn illustrating(reef: Reef, hint: Hint) -> Lesson? {
+  claim if hint is :ruled_out(reason, _) {
+    result is some(shown) and shown.clue == reason.clue and shown.struck == reason.ruled_out
+  }
+
   color = color_of(hint.fish())
   match hint {
     :ruled_out(step, open) => ruling_out(reef, step, open)

@@ -26,6 +26,18 @@ pub fn Logbook.entry(self, dive: Dive) -> Entry { @entries.get(dive.code()) else
 
 // A reef keeps the standing that it was first solved with, even if it's played again.
 pub fn Logbook.record(edit self, dive: Dive, puzzle: Puzzle, notes: Notes) {
+  spec before = old @entry(dive)
+  claim if before.standing.is_finished() {
+    @entry(dive).standing == before.standing
+  } else {
+    @entry(dive).standing.is_finished() == notes.solves(puzzle)
+      and (@entry(dive).standing == :unaided) == (notes.solves(puzzle) and before.hints == 0)
+  }
+
+  claim @entry(dive).hints == before.hints
+  claim notes.solves(puzzle) or @entry(dive).notes == notes
+  claim every code, other in old @entries { code == dive.code() or @entries.get(code) == other }
+
   @last = dive.code()
   edit entry = @entries.get_or_insert(dive.code(), Entry {})
   is_solved = notes.solves(puzzle)

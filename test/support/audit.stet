@@ -38,6 +38,10 @@ fn fault_in(board: Puzzle) -> Literal? {
     return "a clue is on a home"
   }
 
+  if board.clues.any(clue => clue.cells().any(cell => not board.reef.water.has(cell))) {
+    return "a clue is on coral"
+  }
+
   for fish in 0..board.fish_count() {
     if raids_on(board, fish).is_empty() { return "a fish has no grazer to chase" }
   }
