@@ -3,12 +3,6 @@ part of raids
 proof fn home_is_owned(puzzle: Puzzle, fish: Fish) {
   require fish < puzzle.fish_count()
   claim if are_apart(puzzle.answer) { owns(puzzle.reef, puzzle.answer, fish, puzzle.answer[fish]) }
-
-  prove every home in puzzle.answer {
-    home == puzzle.answer[fish] or puzzle.reef.steps(home, puzzle.answer[fish]) > 0
-  }
-
-  prove puzzle.reef.steps(puzzle.answer[fish], puzzle.answer[fish]) == 0
 }
 
 // A shortest swim from a fish's home never comes back into its garden.
@@ -69,6 +63,8 @@ proof fn exit_is_on_the_way(puzzle: Puzzle, fish: Fish, cell: Cell) {
   if not is_exit(puzzle, fish, cell) {
     home = puzzle.answer[fish]
     back = puzzle.reef.step_back(home, cell)
+
+    // The shorter route only lacks one cell, so it can't skip past an overshoot of two.
     prove puzzle.reef.route(home, cell) == puzzle.reef.route(home, back) + [cell]
     exit_is_on_the_way(puzzle, fish, back)
   }

@@ -93,7 +93,7 @@ pub proof fn demands_follow(clue: Clue, reef: Reef, homes: [Cell]) {
 
   match clue {
     :border(near, far) => {
-      border_is_met(near, far, reef, homes)
+      border_is_met(near, far, reef, homes)  // The near fish meets its demands.
       border_is_met(far, near, reef, homes)  // The same goes for the other side.
     }
     :dispute(cell, first, second) => dispute_is_met(cell, first, second, reef, homes)

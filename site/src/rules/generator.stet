@@ -69,7 +69,6 @@ fn hide_fish(reef: Reef, count: Size, edit rng: Rng) -> List<Cell>? {
 
   var free = reef.water, homes = List<Cell>()
   for _ in 0..count {
-    invariant are_apart(homes) and every home in homes { reef.water.has(home) }
     invariant every cell in free {
       reef.water.has(cell) and every home in homes { home != cell and not touches(home, cell) }
     }
@@ -88,7 +87,6 @@ fn true_clues(reef: Reef, homes: [Cell], edit rng: Rng) -> List<Clue> {
 
   var found = List<Clue>(), patches = List<Patch>()
   for cell in reef.water {
-    invariant every clue in found { clue.holds(reef, homes) }
     invariant every it in patches {
       reef.water.has(it.cell) and owns(reef, homes, it.fish, it.cell)
     }
@@ -100,11 +98,7 @@ fn true_clues(reef: Reef, homes: [Cell], edit rng: Rng) -> List<Clue> {
   }
 
   for near in patches {
-    invariant every clue in found { clue.holds(reef, homes) }
-
     for far in patches {
-      invariant every clue in found { clue.holds(reef, homes) }
-
       if near.fish < far.fish and touches(near.cell, far.cell) { found.push(:border(near, far)) }
     }
   }

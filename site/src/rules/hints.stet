@@ -120,7 +120,6 @@ pub fn give_hint(puzzle: Puzzle, edit marks: Notes) -> Hint? {
     return :lifted(stray.fish)
   }
 
-  proof left_homes_are_water(puzzle, marks, open)
   prove if is_dead_end(puzzle.reef, puzzle.clues, open) { marks.solves(puzzle) } by {
     dead_end_is_solved(puzzle, marks, open)
   }

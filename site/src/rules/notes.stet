@@ -50,7 +50,6 @@ pub fn Notes.open_homes(self, reef: Reef, fish: Fish) -> List<Cell> {
 
   claim result.all_distinct(cell => cell)
 
-  prove reef.water.all_distinct(cell => cell)
   reef.water.filter(cell => not @crossed.has(Patch { fish, cell }))
 }
 

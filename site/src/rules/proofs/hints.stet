@@ -5,18 +5,12 @@ spec fn are_left(puzzle: Puzzle, marks: Notes, open: [List<Cell>]) -> Bool {
     and every fish, homes in open { homes == homes_left(puzzle, marks, fish) }
 }
 
-proof fn left_homes_are_water(puzzle: Puzzle, marks: Notes, open: [List<Cell>]) {
-  require are_left(puzzle, marks, open)
-  claim every homes in open { deduction.is_part_of(puzzle.reef, homes) }
-}
-
 proof fn dead_end_is_solved(puzzle: Puzzle, marks: Notes, open: [List<Cell>]) {
   require are_left(puzzle, marks, open) and is_dead_end(puzzle.reef, puzzle.clues, open)
   require every patch in marks.placed { not is_stray(puzzle, marks, patch) }
   claim marks.solves(puzzle)
 
   prove every fish, home in puzzle.answer { marks.home_of(puzzle.reef, fish) == home } by {
-    prove every cell in open[fish] { cell == home }
     last_home_is_found(puzzle, marks, fish)
   }
 }
@@ -29,5 +23,4 @@ proof fn last_home_is_found(puzzle: Puzzle, marks: Notes, fish: Fish) {
 
   left = homes_left(puzzle, marks, fish)
   prove left.size < 2 or left[0] != left[1]
-  prove left == [puzzle.answer[fish]]
 }
