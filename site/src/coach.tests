@@ -1,5 +1,5 @@
 import test_tabs { css, open_tab, wait }
-import ./diver { cards, cells_where, darkened, headline, select, sweep }
+import ./diver { advice, cards, cells_where, darkened, headline, place, select, sweep }
 
 with test_tabs
 
@@ -54,4 +54,15 @@ test "hints alone finish the reef, and the last one can be read first" {
   expect headline(tab).contains("ruled out")
   tab.click("Finish")
   expect headline(tab) == "Every fish is home!" and tab.is_disabled("Hint")
+}
+
+test "a hint doesn't argue from where a fish is being tried, even if that's its home" {
+  tab = open_tab("/")
+  place(tab, "Sapphire", each("E7", "D6"))
+  for _ in 0..3 {
+    if not advice(tab).contains("tie for this cell") { tab.click("Hint") }
+  }
+
+  // D6 is 5 steps from the disputed cell, but Sapphire still has homes that are 8 from it.
+  expect advice(tab).ends_with("to 8 steps, so it’s the same for Lemon.")
 }
