@@ -34,12 +34,9 @@ spec fn contradicts_a_clue(puzzle: Puzzle, patch: Patch) -> Bool {
   }
 }
 
-// Each fish has just the homes that the player has left it, or the one where they've located it.
+// Each fish has every home that the player has left it. Where one is placed is only a guess.
 spec fn is_read_from(marks: Notes, puzzle: Puzzle, left: [List<Cell>]) -> Bool {
-  every fish, homes in left {
-    homes == marks.open_homes(puzzle.reef, fish)
-      or (marks.home_of(puzzle.reef, fish) is some(home) and homes == [home])
-  }
+  every fish, homes in left { homes == marks.open_homes(puzzle.reef, fish) }
 }
 
 spec fn adds_crosses_of(step: Deduction, before: Notes, after: Notes) -> Bool {
