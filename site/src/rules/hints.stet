@@ -1,5 +1,5 @@
-// A hint takes the next step from the player's own notes. The answer is only used to decide which
-// of those notes can be trusted, and the homes that a hint crosses out come from the clues.
+// A hint takes the next step from the player's own crosses. The answer is only used to mend one
+// that's on a real home, and the homes that a hint crosses out come from the clues.
 import ./clues { Patch, fits }
 import ./deduction { Deduction, deductions, is_dead_end, is_progress, is_sound }
 import ./demands { Need, are_open }
@@ -105,9 +105,10 @@ pub fn give_hint(puzzle: Puzzle, edit marks: Notes) -> Hint? {
 
   // There's always a hint until the reef is solved, whatever the player has marked.
   claim if result is none { marks == old marks }
-  claim if result is none and not puzzle.clues.is_empty() { marks.solves(puzzle) }
+  claim if not puzzle.clues.is_empty() { (result is none) == (old marks).solves(puzzle) }
 
-  open = List.filled_by(puzzle.fish_count(), fish => homes_left(puzzle, marks, fish))
+  if marks.solves(puzzle) { return none }
+  open = List.filled_by(puzzle.fish_count(), fish => marks.open_homes(puzzle.reef, fish))
   for fish, home in puzzle.answer {
     if not open[fish].has(home) { return reopen_ring(puzzle, edit marks, fish) }
   }
@@ -121,24 +122,19 @@ pub fn give_hint(puzzle: Puzzle, edit marks: Notes) -> Hint? {
     dead_end_is_solved(puzzle, marks, open)
   }
 
-  easiest = try deductions(puzzle.reef, puzzle.clues, open)
-    .min_by(it => (effort(it.demand.need), -it.ruled_out.size))
+  easiest = try deductions(puzzle.reef, puzzle.clues, open).min_by(step => rank(step, marks))
   follow(easiest, puzzle, open, edit marks)
   :ruled_out(easiest, open)
 }
 
-// A fish that's rightly placed counts as found. One that's wrongly placed is ignored.
-fn homes_left(puzzle: Puzzle, marks: Notes, fish: Fish) -> List<Cell> {
-  home = puzzle.answer[fish]
-  if marks.home_of(puzzle.reef, fish) == home {
-    [home]
-  } else {
-    marks.open_homes(puzzle.reef, fish)
-  }
-}
-
 fn is_stray(puzzle: Puzzle, marks: Notes, placed: Patch) -> Bool {
   marks.crossed.has(placed) and puzzle.answer.get(placed.fish) != placed.cell
+}
+
+// The player is least likely to want help with a fish that they've placed.
+fn rank(step: Deduction, marks: Notes) -> (Bool, Int, Int) {
+  is_placed = marks.placed.any(patch => patch.fish == step.demand.fish)
+  (is_placed, effort(step.demand.need), -step.ruled_out.size)
 }
 
 table effort(need: Need) -> Int {

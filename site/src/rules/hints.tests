@@ -23,10 +23,10 @@ test "a fish that was placed on its own cross is lifted" {
   expect marks.placed.is_empty()
 }
 
-test "hints build on the fish that have been found" {
-  var marks = Notes { placed: [patch(0, "A1"), patch(1, "A4")] }
+test "a hint turns first to a fish that isn't placed, whether or not the others are right" {
+  var marks = Notes { placed: [patch(0, each("A1", "A2")), patch(1, "A4")] }
+  expect give_hint(three_in_a_row(), edit marks)?.fish() == 2
   hint_to_the_end(three_in_a_row(), edit marks)
-  expect marks.crossed.all(it => it.fish == 2)
 }
 
 fn hint_to_the_end(board: Puzzle, edit marks: Notes) {

@@ -2,7 +2,7 @@ part of hints
 
 spec fn are_left(puzzle: Puzzle, marks: Notes, open: [List<Cell>]) -> Bool {
   are_open(open, puzzle.answer)
-    and every fish, homes in open { homes == homes_left(puzzle, marks, fish) }
+    and every fish, homes in open { homes == marks.open_homes(puzzle.reef, fish) }
 }
 
 proof fn dead_end_is_solved(puzzle: Puzzle, marks: Notes, open: [List<Cell>]) {
@@ -16,11 +16,12 @@ proof fn dead_end_is_solved(puzzle: Puzzle, marks: Notes, open: [List<Cell>]) {
 }
 
 proof fn last_home_is_found(puzzle: Puzzle, marks: Notes, fish: Fish) {
-  require fish < puzzle.fish_count() and homes_left(puzzle, marks, fish).has(puzzle.answer[fish])
-  require every cell in homes_left(puzzle, marks, fish) { cell == puzzle.answer[fish] }
+  require fish < puzzle.fish_count()
+    and marks.open_homes(puzzle.reef, fish).has(puzzle.answer[fish])
+  require every cell in marks.open_homes(puzzle.reef, fish) { cell == puzzle.answer[fish] }
   require every patch in marks.placed { not is_stray(puzzle, marks, patch) }
   claim marks.home_of(puzzle.reef, fish) == puzzle.answer[fish]
 
-  left = homes_left(puzzle, marks, fish)
+  left = marks.open_homes(puzzle.reef, fish)
   prove left.size < 2 or left[0] != left[1]
 }
