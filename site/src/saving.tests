@@ -1,6 +1,9 @@
 // What a player has marked isn't lost to another tab.
-import test_tabs { open_tab }
+import json
+import test_tabs { BrowserTab, open_tab }
 import ./diver { cards, solve, sweep }
+import ./logbook { Logbook }
+import ./rules/depths { Dive }
 
 with test_tabs
 
@@ -13,4 +16,46 @@ test "a solved reef keeps its crosses and its Undo while another tab plays anoth
   expect first.is_enabled("Undo")
   for _ in 0..2 { first.click("Undo") }
   expect cards(first) == ["28 homes left", "31 homes left"]
+}
+
+type Move = cross | try_a_home | measure | hint | undo | redo | start_over | finish
+
+// Keys can be pressed in any state, where a button might be disabled.
+fn play(tab: BrowserTab, move: Move) {
+  match move {
+    :cross => mark(tab, "1 p", "C1")
+    :try_a_home => mark(tab, "2 f", "F7")
+    :measure => mark(tab, "m", "A1")
+    :hint => tab.press("h")
+    :undo => tab.press("ctrl+z")
+    :redo => tab.press("ctrl+shift+z")
+    :start_over => if tab.is_enabled("Start over") { tab.click("Start over") }
+    :finish => {
+      mark(tab, "1 f", "E4")
+      mark(tab, "2", "D6")
+    }
+  }
+}
+
+fn mark(tab: BrowserTab, keys: Str, cell: Str) {
+  for key in keys.words() { tab.press(key) }
+  sweep(tab, cell)
+}
+
+fn saved_by(tab: BrowserTab) -> Logbook {
+  json.decode<Logbook>(tab.stored(:local, "logbook") else `{}`)
+}
+
+test "a save of another reef changes nothing here, after any two moves" {
+  set_time_limit(120s)
+  (tab, first) = (open_tab("/"), each(Move.all))
+  tab.set_frame_rate(1)
+  for second in Move.all {
+    for move in [Move.start_over, first, second] { play(tab, move) }
+    before = tab.screen()
+    var book = saved_by(tab)
+    book.count_hint(Dive { number: 2 })
+    tab.store(:local, "logbook", json.encode(book))
+    expect tab.screen() == before
+  }
 }
