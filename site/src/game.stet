@@ -3,7 +3,7 @@ import router
 import storage
 import extra/undo { History }
 import ./lesson { Lesson, illustrating, measuring }
-import ./logbook { Logbook }
+import ./logbook { Logbook, as_saved }
 import ./rules/clues { Patch }
 import ./rules/depths { Dive }
 import ./rules/gardens { Fish }
@@ -77,7 +77,7 @@ fn begin(next: Dive) {
 // Takes up what another tab has marked on this reef. Undo would erase that, so it's cleared.
 fn catch_up() {
   theirs = @book.entry(@dive).notes
-  if theirs == @marks { return }
+  if as_saved(theirs, @puzzle) == as_saved(@marks, @puzzle) { return }
   cancel_stroke()
   hide_rings()
   @marks = theirs

@@ -40,13 +40,15 @@ pub fn Logbook.record(edit self, dive: Dive, puzzle: Puzzle, notes: Notes) {
 
   @last = dive.code()
   edit entry = @entries.get_or_insert(dive.code(), Entry {})
-  is_solved = notes.solves(puzzle)
-
-  // A solved reef's crosses are dropped, or hundreds of them would pile up for each one.
-  entry.notes = if is_solved { Notes { placed: notes.located(puzzle) } } else { notes }
+  entry.notes = as_saved(notes, puzzle)
   if not entry.standing.is_finished() {
-    entry.standing = standing_of(is_solved, entry.hints > 0, notes.is_blank())
+    entry.standing = standing_of(notes.solves(puzzle), entry.hints > 0, notes.is_blank())
   }
+}
+
+// A solved reef's crosses are dropped, or hundreds of them would pile up for each one.
+pub fn as_saved(notes: Notes, puzzle: Puzzle) -> Notes {
+  if notes.solves(puzzle) { Notes { placed: notes.located(puzzle) } } else { notes }
 }
 
 table standing_of(is_solved: Bool, had_hints: Bool, is_blank: Bool) -> Standing {
