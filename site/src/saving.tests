@@ -1,7 +1,7 @@
 // What a player has marked isn't lost to another tab.
 import json
 import test_tabs { BrowserTab, open_tab }
-import ./diver { cards, solve, sweep }
+import ./diver { cards, darkened, solve, sweep }
 import ./logbook { Logbook }
 import ./rules/depths { Dive }
 
@@ -58,4 +58,16 @@ test "a save of another reef changes nothing here, after any two moves" {
     tab.store(:local, "logbook", json.encode(book))
     expect tab.screen() == before
   }
+}
+
+const a2_and_a4_crossed =
+  `{"entries":{"pool-1":{"notes":{"crossed":[{"fish":0,"cell":1},{"fish":0,"cell":3}]}}}}`
+
+// A tab can miss a save while the browser has frozen it.
+test "a tab that missed another's save adds its cross to that one's" {
+  tab = open_tab("/")
+  tab.store(:local, "logbook", a2_and_a4_crossed, is_heard: false)
+  sweep(tab, "C1")
+  tab.reload()
+  expect darkened(tab) == "A2 A4 C1"
 }
