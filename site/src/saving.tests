@@ -71,3 +71,17 @@ test "a tab that missed another's save adds its cross to that one's" {
   tab.reload()
   expect darkened(tab) == "A2 A4 C1"
 }
+
+test "each move shows and saves the same, whether or not the tab heard of the last save" {
+  set_time_limit(120s)
+  move = each(Move.all)
+  (awake, asleep) = (open_tab("/", browser: "awake"), open_tab("/", browser: "asleep"))
+  for (tab, is_heard) in [(awake, true), (asleep, false)] {
+    for earlier in [Move.try_a_home, :cross, :undo] { play(tab, earlier) }
+    tab.store(:local, "logbook", a2_and_a4_crossed, is_heard: is_heard)
+    play(tab, move)
+  }
+
+  expect saved_by(asleep) == saved_by(awake)
+  expect asleep.screen() == awake.screen()
+}
