@@ -84,6 +84,9 @@ fn catch_up() {
   @history.clear()
 }
 
+// A frozen tab can miss a save, and would write over it. So each change begins with this.
+fn refresh() { @saved.read_again() }
+
 pub fn choose(fish: Fish) {
   end_stroke()
   @hint = none
@@ -98,6 +101,7 @@ pub fn pick_up(next: Tool) {
 
 // Begins a stroke in this cell, or takes the current one on to it.
 pub fn touch(cell: Cell, using: Tool) {
+  if @current_stroke is none { refresh() }
   if @is_solved or not @puzzle.reef.water.has(cell) { return }
   @hint = none
   if using == :measure {
@@ -117,6 +121,7 @@ pub fn end_stroke() {
 pub fn cancel_stroke() { @current_stroke = none }
 
 pub fn ask_for_hint() {
+  refresh()
   end_stroke()
   hide_rings()
   var next = @marks
@@ -134,6 +139,7 @@ pub fn hide_rings() {
 }
 
 pub fn start_over() {
+  refresh()
   hide_rings()
   change_to(Notes {})
 }
@@ -144,11 +150,13 @@ fn change_to(take next: Notes) {
 }
 
 pub fn step_back() {
+  refresh()
   @history.undo(edit @marks)
   after_change()
 }
 
 pub fn step_forward() {
+  refresh()
   @history.redo(edit @marks)
   after_change()
 }
