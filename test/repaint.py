@@ -1,5 +1,5 @@
 #!/usr/bin/env python3
-"""Checks that the built page repaints a canvas that the browser has wiped.
+"""Checks that the built page repaints every canvas that the browser has wiped.
 
 A browser does that after a GPU reset, and then sends `contextrestored`. A page test can't wipe a
 canvas, so this drives Chromium itself.
@@ -9,13 +9,19 @@ import http.server, json, os, signal, subprocess, sys, tempfile, threading
 FIND_BLANK_CANVASES = """(async () => {
   const frames = async () => { for (let i = 0; i < 3; i++) await new Promise(requestAnimationFrame) }
   while (!document.querySelector("#reef")) await frames()
+  for (const opener of document.querySelectorAll("main > header button")) opener.click()
+  while (document.querySelectorAll("dialog").length < 2) await frames()
   await frames()
-  const canvas = document.querySelector("#scenery")
-  const pen = canvas.getContext("2d")
-  pen.reset()
-  canvas.dispatchEvent(new Event("contextrestored"))
+  const pens = [...document.querySelectorAll("canvas")].map(canvas => canvas.getContext("2d"))
+  for (const pen of pens) {
+    pen.reset()
+    pen.canvas.dispatchEvent(new Event("contextrestored"))
+  }
+
   await frames()
-  return pen.getImageData(0, 0, canvas.width, canvas.height).data.some(Boolean) ? [] : [canvas.id]
+  return pens
+    .filter(pen => !pen.getImageData(0, 0, pen.canvas.width, pen.canvas.height).data.some(Boolean))
+    .map(pen => pen.canvas.id || pen.canvas.className)
 })()"""
 
 
@@ -76,4 +82,4 @@ with tempfile.TemporaryDirectory(ignore_cleanup_errors=True) as profile, start_c
         chromium.terminate()
 
 if blank:
-    sys.exit("These canvases stayed blank: " + ", ".join(blank))
+    sys.exit("These canvases stayed blank: " + ", ".join(sorted(set(blank))))
