@@ -14,13 +14,8 @@ pub view FishPicture(fish: Fish) {
     width="160"
     height="120"
     aria-hidden="true"
-    on.mount={paint_fish(element, fish)}
+    on.mount={keep_painted(element, :fish(fish))}
   ></canvas>
-}
-
-fn paint_fish(canvas: HTMLCanvasElement, fish: Fish) {
-  pen = canvas.get_context("2d") else return
-  draw_damselfish(pen, fish, Pose { at: Point { x: 86.0, y: 60.0 }, size: 2.1 })
 }
 
 pub view CluePicture(clue: Clue) {
@@ -29,15 +24,8 @@ pub view CluePicture(clue: Clue) {
     width="128"
     height="128"
     aria-hidden="true"
-    on.mount={paint_clue(element, clue)}
+    on.mount={keep_painted(element, :clue(clue))}
   ></canvas>
-}
-
-fn paint_clue(canvas: HTMLCanvasElement, clue: Clue) {
-  pen = canvas.get_context("2d") else return
-  pen.scale(2, 2)
-  pen.translate(32.0 - middle_of(clue).x, 32.0 - middle_of(clue).y)
-  draw_clue(pen, clue)
 }
 
 pub view ExamplePicture() {
@@ -47,13 +35,31 @@ pub view ExamplePicture() {
     height="600"
     role="img"
     aria-label="A solved reef, with each cell’s steps from its nearest fish"
-    on.mount={paint_example(element)}
+    on.mount={keep_painted(element, :example)}
   ></canvas>
 }
 
-fn paint_example(canvas: HTMLCanvasElement) {
+type Subject = fish(Fish) | clue(Clue) | example
+
+// A browser hands a canvas back blank after it has lost the GPU.
+fn keep_painted(canvas: HTMLCanvasElement, subject: Subject) {
+  paint(canvas, subject)
+  canvas.on_contextrestored(_ => paint(canvas, subject))
+}
+
+fn paint(canvas: HTMLCanvasElement, subject: Subject) {
   pen = canvas.get_context("2d") else return
-  pen.scale(2, 2)
-  pen.translate(25, 25)
-  draw_example(pen)
+  match subject {
+    :fish(fish) => draw_damselfish(pen, fish, Pose { at: Point { x: 86.0, y: 60.0 }, size: 2.1 })
+    :clue(clue) => {
+      pen.scale(2, 2)
+      pen.translate(32.0 - middle_of(clue).x, 32.0 - middle_of(clue).y)
+      draw_clue(pen, clue)
+    }
+    :example => {
+      pen.scale(2, 2)
+      pen.translate(25, 25)
+      draw_example(pen)
+    }
+  }
 }

@@ -58,16 +58,19 @@ pub view Stage() {
   </div>
 }
 
+// The reef that the scenery shows, and at what size. It's none if the browser has wiped the canvas.
+var painted: (Dive, Point)? = none
+
 fn keep_scenery(canvas: HTMLCanvasElement) {
   pen = canvas.get_context("2d") else return
-  var painted: (Dive, Point)? = none
+  canvas.on_contextrestored(_ => @painted = none)
   loop {
     wanted = (game.dive, pixel_size(canvas))
-    if painted != wanted {
+    if @painted != wanted {
       wipe(pen)
       board = grid.cells(game.dive.depth.columns, game.dive.depth.rows)
       draw_scenery(pen, board, game.puzzle.reef, game.dive.number)
-      painted = wanted
+      @painted = wanted
     }
 
     _ = await Window.next_frame()
