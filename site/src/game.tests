@@ -87,6 +87,15 @@ test "a click takes a placed fish back" {
   expect cards(tab)[0] == "31 homes left"
 }
 
+test "a fish that's placed on another's last home can be dragged off it, or taken back" {
+  tab = open_tab("/")
+  sweep(tab, "A1 A7 B7 B1 C1 C7 D7 D2 E2 E3 F3 F7 E7 E5")
+  place(tab, "Sapphire", "E5 E4")
+  (path, outcome) = each(("E4 D6", "garden of 12"), ("E4", "31 homes left"))
+  sweep(tab, path)
+  expect cards(tab)[1] == outcome
+}
+
 test "with the pencil, a right click places a fish, and a click marks the cell under it" {
   tab = open_tab("/")
   point(tab, "C3")
