@@ -14,6 +14,11 @@ type Mode = crossing | rubbing | holding(Fish) | carrying(Fish)
 pub type Stroke { pub readonly draft: Notes, tool: Tool, start: Patch, mode: Mode }
 
 pub fn Stroke.begin(notes: Notes, located: [Patch], tool: Tool, start: Patch) -> Stroke {
+  // A fish that was placed can always be picked up again, whatever else is in its cell.
+  claim if any home in located { home.cell == start.cell and notes.placed.has(home) } {
+    result.mode is :holding(fish) and notes.placed.has(Patch { fish, cell: start.cell })
+  }
+
   resident = located.first_where(home => home.cell == start.cell)
   mode = resident.map(home => Mode.holding(home.fish)) else empty_cell_mode(notes, tool, start)
   var stroke = Stroke { draft: notes, tool, start, mode }
