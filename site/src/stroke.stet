@@ -19,7 +19,9 @@ pub fn Stroke.begin(notes: Notes, located: [Patch], tool: Tool, start: Patch) ->
     result.mode is :holding(fish) and notes.placed.has(Patch { fish, cell: start.cell })
   }
 
-  resident = located.first_where(home => home.cell == start.cell)
+  // If several are only penciled in here, the last is the one that's drawn on top.
+  here = located.filter(home => home.cell == start.cell)
+  resident = here.first_where(home => notes.placed.has(home)) else here.last()
   mode = resident.map(home => Mode.holding(home.fish)) else empty_cell_mode(notes, tool, start)
   var stroke = Stroke { draft: notes, tool, start, mode }
   stroke.reach(start.cell)
