@@ -66,3 +66,15 @@ test "a second finger is ignored, and an interrupted touch leaves no marks" {
   tab.cancel_touch()
   expect cards(tab)[0] == "31 homes left" and tab.is_disabled("Undo")
 }
+
+test "a tap on Undo in the middle of a mouse's drag takes back just that stroke, and ends it" {
+  tab = open_tab("/")
+  sweep(tab, "A1")
+  point(tab, "C1")
+  tab.pointer_down()
+  point(tab, "C2")
+  tab.tap("Undo")
+  point(tab, "C3")
+  tab.pointer_up()
+  expect darkened(tab) == "A1"
+}
