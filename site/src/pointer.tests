@@ -78,3 +78,22 @@ test "a tap on Undo in the middle of a mouse's drag takes back just that stroke,
   tab.pointer_up()
   expect darkened(tab) == "A1"
 }
+
+test "each button does the same in the middle of a drag as it would once that was let go" {
+  set_time_limit(120s)
+  button = each("Hint", "Undo", "Redo", "Start over", "Place", css(".fish", showing: "Sapphire"))
+  outcomes = ["let go", "held"].map(grip => {
+    tab = open_tab("/", browser: grip)
+    for name in ["A1", "A2"] { sweep(tab, name) }
+    tab.click("Undo")
+    point(tab, "C1")
+    tab.pointer_down()
+    if grip == "let go" { tab.pointer_up() }
+    if tab.is_enabled(button) { tab.tap(button) }
+    point(tab, "C3")
+    if grip == "held" { tab.pointer_up() }
+    (cards(tab), tab.stored(:local, "logbook"))
+  })
+
+  expect outcomes[0] == outcomes[1]
+}
