@@ -1,7 +1,7 @@
-// What a player has marked isn't lost to another tab.
+// Saves that this tab didn't write.
 import json
 import test_tabs { BrowserTab, open_tab }
-import ./diver { cards, darkened, solve, sweep }
+import ./diver { cards, darkened, headline, next_frame, solve, sweep }
 import ./logbook { Logbook }
 import ./rules/depths { Dive }
 
@@ -84,4 +84,16 @@ test "each move shows and saves the same, whether or not the tab heard of the la
 
   expect saved_by(asleep) == saved_by(awake)
   expect asleep.screen() == awake.screen()
+}
+
+const a_third_fish = `{"notes":{"crossed":[{"fish":2,"cell":0}],"placed":[{"fish":2,"cell":0}]}}`
+const the_most_hints = `{"hints":72057594037927936}`
+
+test "a save that was edited by hand doesn't break the hints" {
+  tab = open_tab("/")
+  entry = each(a_third_fish, the_most_hints)
+  tab.store(:local, "logbook", `{"entries":{"pool-1":` + entry + `}}`)
+  tab.click("Hint")
+  next_frame()
+  expect headline(tab) == "22 homes ruled out for Lemon"
 }
