@@ -59,6 +59,8 @@ table standing_of(is_solved: Bool, had_hints: Bool, is_blank: Bool) -> Standing 
 }
 
 pub fn Logbook.count_hint(edit self, dive: Dive) {
+  claim never panics
+
   @entries.get_or_insert(dive.code(), Entry {}).hints += 1
 }
 

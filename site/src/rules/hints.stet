@@ -67,6 +67,8 @@ pub fn give_hint(puzzle: Puzzle, edit marks: Notes) -> Hint? {
     (old marks.crossed).has(patch) or contradicts_a_clue(puzzle, patch)
   }
 
+  claim if result is some(given) { given.fish() < puzzle.fish_count() }
+
   // The clue that a hint blames is on the reef, and is enough to rule those homes out.
   claim if result is some(:ruled_out(step, left)) {
     puzzle.clues.has(step.clue)
