@@ -61,7 +61,9 @@ table standing_of(is_solved: Bool, had_hints: Bool, is_blank: Bool) -> Standing 
 pub fn Logbook.count_hint(edit self, dive: Dive) {
   claim never panics
 
-  @entries.get_or_insert(dive.code(), Entry {}).hints += 1
+  // A save may already hold the largest count.
+  edit entry = @entries.get_or_insert(dive.code(), Entry {})
+  entry.hints = Size.of(entry.hints + 1) else entry.hints
 }
 
 // The dive to offer after this one. It passes over those that are finished.

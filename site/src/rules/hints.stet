@@ -129,8 +129,9 @@ pub fn give_hint(puzzle: Puzzle, edit marks: Notes) -> Hint? {
   :ruled_out(easiest, open)
 }
 
+// Saved marks can name a fish that this reef doesn't have.
 fn is_stray(puzzle: Puzzle, marks: Notes, placed: Patch) -> Bool {
-  marks.crossed.has(placed) and puzzle.answer.get(placed.fish) != placed.cell
+  placed.fish < puzzle.fish_count() and marks.crossed.has(placed)
 }
 
 // The player is least likely to want help with a fish that they've placed.
