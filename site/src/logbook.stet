@@ -35,7 +35,12 @@ pub fn Logbook.record(edit self, dive: Dive, puzzle: Puzzle, notes: Notes) {
   }
 
   claim @entry(dive).hints == before.hints
-  claim notes.solves(puzzle) or @entry(dive).notes == notes
+  claim if notes.solves(puzzle) {
+    @entry(dive).notes.solves(puzzle)
+  } else {
+    @entry(dive).notes == notes
+  }
+
   claim every code, other in old @entries { code == dive.code() or @entries.get(code) == other }
 
   @last = dive.code()
@@ -59,6 +64,10 @@ table standing_of(is_solved: Bool, had_hints: Bool, is_blank: Bool) -> Standing 
 }
 
 pub fn Logbook.count_hint(edit self, dive: Dive) {
+  spec before = old @entry(dive)
+  claim @entry(dive).hints > 0
+  claim if Size.of(before.hints + 1) is some(hints) { @entry(dive) == Entry { ..before, hints } }
+  claim every code, other in old @entries { code == dive.code() or @entries.get(code) == other }
   claim never panics
 
   // A save may already hold the largest count.

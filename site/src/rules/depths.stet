@@ -24,6 +24,9 @@ pub fn Dive.from_code(code: Str) -> Dive? {
   Dive { depth: try Depth.from_name(name), number: try ReefNumber.of(try digits.to_int()) }
 }
 
+// So a link opens the reef that it was made for, and no two reefs share a save.
+pub proof fn code_reads_back(dive: Dive) { claim Dive.from_code(dive.code()) == dive }
+
 test "a dive's code reads back" (dive: Dive) { expect Dive.from_code(dive.code()) == dive }
 
 test "anything else isn't a dive's code" {
