@@ -21,6 +21,14 @@ pub spec fn is_sound(deduction: Deduction, reef: Reef, open: [List<Cell>]) -> Bo
   }
 }
 
+// A hint's words and rings come from the demand. Its clue makes it, and each of its homes fails it.
+pub spec fn is_explained(deduction: Deduction, reef: Reef, open: [List<Cell>]) -> Bool {
+  demand = deduction.demand
+  demands_of(deduction.clue, open.size).has(demand) and every home in deduction.ruled_out {
+    demand.is_among(open.size) and not demand.allows(reef, open, home)
+  }
+}
+
 // It rules out at least one home, and only homes that were still open.
 pub spec fn is_progress(deduction: Deduction, open: [List<Cell>]) -> Bool {
   homes = open.get(deduction.demand.fish) else return false
@@ -53,11 +61,7 @@ fn deduce(reef: Reef, open: [List<Cell>], clue: Clue, demand: Demand) -> Deducti
   claim if result is some(found) { found.clue == clue and is_sound(found, reef, open) }
   claim if result is some(found) { is_progress(found, open) }
   claim (result is none) == is_spent(demand, reef, open)
-  claim if result is some(found) {
-    found.demand == demand and every home in found.ruled_out {
-      demand.is_among(open.size) and not demand.allows(reef, open, home)
-    }
-  }
+  claim if result is some(found) { found.demand == demand and is_explained(found, reef, open) }
 
   prove every homes: List<Cell> {
     if are_open(open, homes) and fits(reef, [clue], homes) {
@@ -80,6 +84,7 @@ pub fn deductions(reef: Reef, clues: [Clue], open: [List<Cell>]) -> List<Deducti
     clues.has(deduction.clue) and is_sound(deduction, reef, open) and is_progress(deduction, open)
   }
 
+  claim every deduction in result { is_explained(deduction, reef, open) }
   claim if result.is_empty() {
     every clue in clues {
       every demand in demands_of(clue, open.size) { is_spent(demand, reef, open) }

@@ -1,7 +1,7 @@
 // A hint takes the next step from the player's own crosses. The answer is only used to mend one
 // that's on a real home, and the homes that a hint crosses out come from the clues.
 import ./clues { Patch, fits }
-import ./deduction { Deduction, deductions, is_dead_end, is_progress, is_sound }
+import ./deduction { Deduction, deductions, is_dead_end, is_explained, is_progress, is_sound }
 import ./demands { Need, are_open }
 import ./gardens { Fish }
 import ./grid { Cell }
@@ -74,6 +74,7 @@ pub fn give_hint(puzzle: Puzzle, edit marks: Notes) -> Hint? {
     puzzle.clues.has(step.clue)
       and are_open(left, puzzle.answer)
       and is_sound(step, puzzle.reef, left)
+      and is_explained(step, puzzle.reef, left)
   }
 
   // It argues from the player's own marks, and crosses out just what that argument rules out.
