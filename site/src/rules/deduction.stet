@@ -58,6 +58,7 @@ pub spec fn is_dead_end(reef: Reef, clues: [Clue], open: [List<Cell>]) -> Bool {
 
 fn deduce(reef: Reef, open: [List<Cell>], clue: Clue, demand: Demand) -> Deduction? {
   proved require demands_of(clue, open.size).has(demand)
+  require demand.is_among(open.size)
   claim if result is some(found) { found.clue == clue and is_sound(found, reef, open) }
   claim if result is some(found) { is_progress(found, open) }
   claim (result is none) == is_spent(demand, reef, open)
@@ -78,8 +79,14 @@ fn deduce(reef: Reef, open: [List<Cell>], clue: Clue, demand: Demand) -> Deducti
   if ruled_out.is_empty() { none } else { Deduction { clue, demand, ruled_out } }
 }
 
+// The clue names no other fish than these.
+pub spec fn is_about(clue: Clue, fish_count: Size) -> Bool {
+  every demand in demands_of(clue, fish_count) { demand.is_among(fish_count) }
+}
+
 // Everything that can be ruled out in one step from here.
 pub fn deductions(reef: Reef, clues: [Clue], open: [List<Cell>]) -> List<Deduction> {
+  proved require every clue in clues { is_about(clue, open.size) }
   claim every deduction in result {
     clues.has(deduction.clue) and is_sound(deduction, reef, open) and is_progress(deduction, open)
   }

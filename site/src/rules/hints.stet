@@ -1,7 +1,9 @@
 // A hint takes the next step from the player's own crosses. The answer is only used to mend one
 // that's on a real home, and the homes that a hint crosses out come from the clues.
 import ./clues { Patch, fits }
-import ./deduction { Deduction, deductions, is_dead_end, is_explained, is_progress, is_sound }
+import ./deduction {
+  Deduction, deductions, is_about, is_dead_end, is_explained, is_progress, is_sound,
+}
 import ./demands { Need, are_open }
 import ./gardens { Fish }
 import ./grid { Cell }
@@ -109,6 +111,8 @@ pub fn give_hint(puzzle: Puzzle, edit marks: Notes) -> Hint? {
   // There's always a hint until the reef is solved, whatever the player has marked.
   claim if result is none { marks == old marks }
   claim if not puzzle.clues.is_empty() { (result is none) == (old marks).solves(puzzle) }
+  claim never panics
+  claim terminates
 
   if marks.solves(puzzle) { return none }
   open = List.filled_by(puzzle.fish_count(), fish => marks.open_homes(puzzle.reef, fish))
@@ -123,6 +127,10 @@ pub fn give_hint(puzzle: Puzzle, edit marks: Notes) -> Hint? {
 
   prove if is_dead_end(puzzle.reef, puzzle.clues, open) { marks.solves(puzzle) } by {
     dead_end_is_solved(puzzle, marks, open)
+  }
+
+  prove every clue in puzzle.clues { is_about(clue, open.size) } by {
+    demands.demands_follow(clue, puzzle.reef, puzzle.answer)
   }
 
   easiest = try deductions(puzzle.reef, puzzle.clues, open).min_by(step => rank(step, marks))
@@ -165,6 +173,7 @@ fn follow(step: Deduction, puzzle: Puzzle, open: [List<Cell>], edit marks: Notes
 // Rubbing out just the wrong cross would give the home away. So this clears the widest ring around
 // a clue that passes through it.
 fn reopen_ring(puzzle: Puzzle, edit marks: Notes, fish: Fish) -> Hint? {
+  require fish < puzzle.fish_count()
   claim every patch in marks.crossed { (old marks.crossed).has(patch) }
   claim marks.placed == old marks.placed
   claim if result is none { puzzle.clues.is_empty() }
