@@ -1,4 +1,9 @@
+import ./lesson { illustrating }
 import ./rules/demands { Need }
+import ./rules/depths { Dive }
+import ./rules/generator { generate }
+import ./rules/hints { give_hint }
+import ./rules/notes { Notes }
 import ./rules/sketches { channel, hint_about, patch }
 
 expect steps_text([1, 1]) == "1 step"
@@ -21,4 +26,15 @@ test "a hint quotes the rival's distances" {
 test "a hint counts the garden that a home would have" {
   expect said("A1", :at_most(2), "A3").ends_with("at least the 3 that are shaded.")
   expect said("A1", :at_least(4), "A1").ends_with("which is 3 cells.")
+}
+
+test "hints finish a reef from any saved marks, each with its words" (dive: Dive, saved: Notes) {
+  board = generate(dive)
+  var marks = copy saved
+  while give_hint(board, edit marks) is some(hint) {
+    expect explain(board.reef, hint).title.contains(name_of(hint.fish()))
+    expect (illustrating(board.reef, hint) is none) == (hint is :lifted(_))
+  }
+
+  expect marks.solves(board)
 }

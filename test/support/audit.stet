@@ -43,7 +43,9 @@ fn fault_in(board: Puzzle) -> Literal? {
   }
 
   for fish in 0..board.fish_count() {
-    if raids_on(board, fish).is_empty() { return "a fish has no grazer to chase" }
+    planned = raids_on(board, fish)
+    if planned.is_empty() { return "a fish has no grazer to chase" }
+    if planned.any(raid => raid.edge == 0) { return "a grazer never gets into the garden" }
   }
 
   if not is_finished_by_hints(board) { return "hints don't finish it" }
