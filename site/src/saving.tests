@@ -1,7 +1,7 @@
-// Saves that this tab didn't write.
+// Saves that this tab didn't write, or couldn't.
 import json
 import test_tabs { BrowserTab, open_tab }
-import ./diver { cards, darkened, headline, next_frame, solve, sweep }
+import ./diver { advice, cards, darkened, headline, next_frame, solve, sweep }
 import ./logbook { Logbook }
 import ./rules/depths { Dive }
 
@@ -96,4 +96,17 @@ test "a save that was edited by hand doesn't break the hints" {
   tab.click("Hint")
   next_frame()
   expect headline(tab) == "22 homes ruled out for Lemon"
+}
+
+test "marks and hints that couldn't be saved outlast another tab's save" {
+  set_time_limit(120s)
+  tab = open_tab("/")
+  tab.set_storage_full(true)
+  tab.click("Hint")
+  tab.set_storage_full(false)
+  tab.store(:local, "logbook", `{"last":"pool-2"}`)
+  sweep(tab, "C1")
+  expect cards(tab)[0] == "8 homes left"
+  solve(tab)
+  expect advice(tab).starts_with("You found them with 1 hint.")
 }
