@@ -49,6 +49,14 @@ test "undoing a hint doesn't win the star back" {
   expect tab.is_visible("Tide pool 1, solved")
 }
 
+test "starting over keeps the count of hints" {
+  tab = open_tab("/")
+  tab.click("Hint")
+  tab.click("Start over")
+  solve(tab)
+  expect tab.has_text(css(".coach"), "with 1 hint.")
+}
+
 test "the dice open a reef of their own depth" {
   tab = open_tab("/")
   tab.click("Tide pool 1")
