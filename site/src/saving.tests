@@ -1,6 +1,6 @@
 // Saves that this tab didn't write, or couldn't.
 import json
-import test_tabs { BrowserTab, open_tab }
+import test_tabs { BrowserTab, open_blank_tab, open_tab, wait }
 import ./diver { advice, cards, darkened, headline, next_frame, solve, sweep }
 import ./logbook { Logbook }
 import ./rules/depths { Dive }
@@ -109,4 +109,55 @@ test "marks and hints that couldn't be saved outlast another tab's save" {
   expect cards(tab)[0] == "8 homes left"
   solve(tab)
   expect advice(tab).starts_with("You found them with 1 hint.")
+}
+
+const notice = "Some of your saved progress couldn’t be read."
+
+fn open_with(save: Str) -> BrowserTab {
+  tab = open_blank_tab()
+  tab.store(:local, "logbook", save)
+  tab.visit("/")
+  tab
+}
+
+const one_bad_entry = `{"last":"pool-1","entries":{`
+  + `"pool-1":{"notes":{"placed":[{"fish":0,"cell":47},{"fish":1,"cell":38}]},"standing":"unaided"},`
+  + `"pool-2":{"hints":"x"},`
+  + `"pool-3":{"notes":{"crossed":[{"fish":0,"cell":33}]},"standing":"started"}}}`
+
+test "a bad entry restarts only its own reef, and the page says so until that's saved" {
+  set_time_limit(120s)
+  tab = open_with(one_bad_entry)
+  expect headline(tab) == "Every fish is home!" and tab.is_visible(notice)
+  tab.click("Tide pool 1")
+  expect tab.is_visible("Tide pool 1, solved without hints")
+  tab.click("Tide pool 2, not started")
+  sweep(tab, "B2")
+  tab.reload()
+  expect darkened(tab) == "B2" and not tab.is_visible(notice)
+  expect tab.stored(:local, "logbook.unread") == one_bad_entry
+  tab.click("Tide pool 2")
+  expect tab.is_visible("Tide pool 1, solved without hints")
+  tab.click("Tide pool 3, in progress")
+  expect cards(tab)[0] == "30 homes left"
+}
+
+test "a save that can't be read at all gets the notice, and its text is kept" {
+  tab = open_with("not json")
+  expect tab.is_visible(notice) and cards(tab) == ["31 homes left", "31 homes left"]
+  sweep(tab, "C1")
+  tab.reload()
+  expect cards(tab)[0] == "30 homes left" and tab.stored(:local, "logbook.unread") == "not json"
+}
+
+test "the notice stays until it's dismissed, and a first visit has none" {
+  tab = open_with("not json")
+  tab.set_frame_rate(1)
+  wait(20s)
+  expect tab.is_visible(notice)
+  tab.click("Dismiss")
+  sweep(tab, "C1")
+  wait(1s)
+  expect not tab.is_visible(notice)
+  expect not open_tab("/", browser: "new").is_visible(notice)
 }
