@@ -161,3 +161,37 @@ test "the notice stays until it's dismissed, and a first visit has none" {
   expect not tab.is_visible(notice)
   expect not open_tab("/", browser: "new").is_visible(notice)
 }
+
+// Each part of an entry is wrong in one of these, and the last four aren't even JSON.
+const bad_entries = [
+  `null`,
+  `[]`,
+  `{"hints":-1}`,
+  `{"hints":1,"hints":2}`,
+  `{"standing":"famous"}`,
+  `{"notes":7}`,
+  `{"notes":{"crossed":[{"fish":0,"cell":99}]}}`,
+  `{"notes":{"placed":[{"fish":0}]}}`,
+  `{"hints":"x","pool-3":{},"maze-7":{}}`,
+  `{"hints":x}`,
+  `{"hints":1`,
+  `{"hints:1}}`,
+  "",
+]
+
+test "whatever is wrong with an entry, the next save keeps those on both sides, and the old text" {
+  set_time_limit(120s)
+  tab = open_tab("/")
+  tab.set_frame_rate(1)
+  before = `{"entries":{"pool-3":{"notes":{"crossed":[{"fish":0,"cell":33}]},"hints":2},`
+  after = `"maze-7":{"standing":"unaided"}}}`
+  for entry in bad_entries {
+    save = before + `"pool-2":` + entry + "," + after
+    tab.store(:local, "logbook", save)
+    play(tab, :undo)
+    var kept = saved_by(tab).entries
+    kept.retain((code, _) => code != "pool-1")
+    expect kept == json.decode<Logbook>(before + after).entries
+    expect tab.stored(:local, "logbook.unread") == save
+  }
+}
