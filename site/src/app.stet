@@ -1,5 +1,6 @@
 import icons { Icon }
 import site
+import widgets/toasts { ToastList }
 import widgets/tooltips { Tooltips }
 import ./backdrop { Backdrop }
 import ./chart { Chart }
@@ -34,6 +35,7 @@ view Page() {
     <Legend/>
     if @shows_guide { <Guide on.close={@shows_guide = false}/> }
     if @shows_chart { <Chart on.close={@shows_chart = false}/> }
+    <ToastList/>
     <Tooltips/>
   </main>
 }

@@ -3,7 +3,7 @@ import router
 import storage
 import extra/undo { History }
 import ./lesson { Lesson, illustrating, measuring }
-import ./logbook { Logbook, as_saved }
+import ./logbook { as_saved }
 import ./rules/clues { Patch }
 import ./rules/depths { Dive }
 import ./rules/gardens { Fish }
@@ -12,10 +12,11 @@ import ./rules/grid { Cell }
 import ./rules/hints { Hint, give_hint }
 import ./rules/notes { Notes }
 import ./rules/survey { survey }
+import ./saving
 import ./stroke { Stroke, Tool }
 
-live saved = storage.slot("logbook", Logbook {}, on.outside_change: catch_up())
-pub live book = @saved.value
+live other_tabs = storage.watch(saving.save_key, on.outside_change: refresh())
+pub live book = saving.book
 live linked = Dive.from_code(router.query("reef") else "")
 
 pub var dive = @linked else Dive.from_code(@book.last) else Dive {}
@@ -75,7 +76,9 @@ fn begin(next: Dive) {
 }
 
 // Takes up what another tab has marked on this reef. Undo would erase that, so it's cleared.
-fn catch_up() {
+// A frozen tab can miss a save, and would write over it. So each change begins with this too.
+fn refresh() {
+  saving.read_again()
   theirs = @book.entry(@dive).notes
   if as_saved(theirs, @puzzle) == as_saved(@marks, @puzzle) { return }
   cancel_stroke()
@@ -83,9 +86,6 @@ fn catch_up() {
   @marks = theirs
   @history.clear()
 }
-
-// A frozen tab can miss a save, and would write over it. So each change begins with this.
-fn refresh() { @saved.read_again() }
 
 pub fn choose(fish: Fish) {
   end_stroke()
@@ -126,8 +126,7 @@ pub fn ask_for_hint() {
   hide_rings()
   var next = @marks
   given = give_hint(@puzzle, edit next) else return
-  here = @dive
-  @saved.change(it => it.count_hint(here))
+  saving.change(it => it.count_hint(@dive))
   change_to(next)
   @chosen = given.fish()
   @hint = given
@@ -166,6 +165,5 @@ fn after_change() {
   cancel_stroke()
   @hint = none
   if @is_solved { hide_rings() }
-  (here, board, latest) = (@dive, @puzzle, @marks)
-  @saved.change(it => it.record(here, board, latest))
+  saving.change(it => it.record(@dive, @puzzle, @marks))
 }

@@ -53,9 +53,9 @@ test "a save of another reef changes nothing here, after any two moves" {
   for second in Move.all {
     for move in [Move.start_over, first, second] { play(tab, move) }
     before = tab.screen()
-    var book = saved_by(tab)
-    book.count_hint(Dive { number: 2 })
-    tab.store(:local, "logbook", json.encode(book))
+    var theirs = saved_by(tab)
+    theirs.count_hint(Dive { number: 2 })
+    tab.store(:local, "logbook", json.encode(theirs))
     expect tab.screen() == before
   }
 }
@@ -188,10 +188,25 @@ test "whatever is wrong with an entry, the next save keeps those on both sides, 
   for entry in bad_entries {
     save = before + `"pool-2":` + entry + "," + after
     tab.store(:local, "logbook", save)
+    tab.store(:local, "logbook.unread", none)
+    tab.reload()
     play(tab, :undo)
     var kept = saved_by(tab).entries
-    kept.retain((code, _) => code != "pool-1")
+
+    // An entry that only lacks its closing brace can still be read.
+    expect kept.has("pool-2") == (entry == `{"hints":1`)
+    kept.retain((code, _) => code != "pool-1" and code != "pool-2")
     expect kept == json.decode<Logbook>(before + after).entries
     expect tab.stored(:local, "logbook.unread") == save
   }
+}
+
+test "a tab that's open when the save is damaged says so, and keeps what it had read" {
+  tab = open_tab("/")
+  sweep(tab, "C1")
+  tab.store(:local, "logbook", "not json")
+  sweep(tab, "C2")
+  expect tab.is_visible(notice)
+  tab.reload()
+  expect cards(tab)[0] == "29 homes left" and tab.stored(:local, "logbook.unread") == "not json"
 }
