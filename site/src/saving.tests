@@ -210,3 +210,16 @@ test "a tab that's open when the save is damaged says so, and keeps what it had 
   tab.reload()
   expect cards(tab)[0] == "29 homes left" and tab.stored(:local, "logbook.unread") == "not json"
 }
+
+test "a tab whose save failed saves again once there's room, beside another tab's reef" {
+  set_time_limit(120s)
+  first = open_tab("/?reef=pool-1")
+  first.set_storage_full(true)
+  sweep(first, "C1")
+  first.set_storage_full(false)
+  second = open_tab("/?reef=pool-3")
+  sweep(second, "D1")
+  sweep(first, "C2")
+  for tab in [first, second] { tab.reload() }
+  expect cards(first)[0] == "29 homes left" and cards(second)[0] == "30 homes left"
+}
