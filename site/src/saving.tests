@@ -1,6 +1,6 @@
 // Saves that this tab didn't write, or couldn't.
 import json
-import test_tabs { BrowserTab, open_blank_tab, open_tab, wait }
+import test_tabs { BrowserTab, css, open_blank_tab, open_tab, wait }
 import ./diver { advice, cards, darkened, headline, next_frame, solve, sweep }
 import ./logbook { Logbook }
 import ./rules/depths { Dive }
@@ -222,4 +222,46 @@ test "a tab whose save failed saves again once there's room, beside another tab'
   sweep(first, "C2")
   for tab in [first, second] { tab.reload() }
   expect cards(first)[0] == "29 homes left" and cards(second)[0] == "30 homes left"
+}
+
+// The page takes hints on the first two reefs, and another tab on the last two.
+type Event = hint | change_reef | fill_or_free | other_tab_hints(is_shared: Bool, is_heard: Bool)
+type Events = List<Event> where it.size <= 8
+
+test "after any saves and failures, a change with room saves every tab's hints" (events: Events) {
+  set_time_limit(120s)
+  tab = open_tab("/")
+  tab.set_frame_rate(1)
+  var here = 1, is_full = false, hints = [0, 0, 0]
+  for event in [Event.fill_or_free, :hint] + events {
+    match event {
+      :hint => if hints[here - 1] < 3 {
+        tab.click("Hint")
+        hints[here - 1] += 1
+      }
+      :change_reef => {
+        tab.click("Tide pool {here}")
+        here = 3 - here
+        tab.click(css("dialog a[href$=pool-{here}]"))
+      }
+      :fill_or_free => is_full = not is_full
+      :other_tab_hints(is_shared, is_heard) => {
+        number = if is_shared { 2 } else { 3 }
+        var theirs = saved_by(tab)
+        theirs.count_hint(Dive { number })
+        tab.set_storage_full(false)
+        tab.store(:local, "logbook", json.encode(theirs), is_heard: is_heard)
+        hints[number - 1] += 1
+      }
+    }
+
+    tab.set_storage_full(is_full)
+  }
+
+  tab.set_storage_full(false)
+  sweep(tab, "B2")
+  shown = cards(tab)
+  tab.reload()
+  expect cards(tab) == shown
+  expect [1, 2, 3].map(number => Int(saved_by(tab).entry(Dive { number }).hints)) == hints
 }
