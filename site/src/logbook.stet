@@ -75,6 +75,43 @@ pub fn Logbook.count_hint(edit self, dive: Dive) {
   entry.hints = Size.of(entry.hints + 1) else entry.hints
 }
 
+// Brings a tab's unsaved changes into a newer save. They're how `mine` differs from `base`.
+pub fn Logbook.merge(edit self, base: Logbook, mine: Logbook) {
+  claim every code: Text {
+    (before, theirs) = (base.entries.get(code) else Entry {}, (old @entries).get(code))
+    if mine.entries.get(code) is some(changed) and changed != before {
+      @entries.get(code) == merged(before, changed, theirs else Entry {})
+    } else {
+      @entries.get(code) == theirs
+    }
+  }
+
+  for code, changed in mine.entries {
+    before = base.entries.get(code) else Entry {}
+    if changed != before {
+      @entries[code] = merged(before, changed, @entries.get(code) else Entry {})
+    }
+  }
+}
+
+fn merged(base: Entry, mine: Entry, theirs: Entry) -> Entry {
+  claim result.notes == mine.notes
+  claim if theirs.hints >= base.hints and Size.of(mine.hints + theirs.hints - base.hints) is some(both) {
+    result.hints == both
+  }
+
+  // Neither tab loses a star or a solved reef, and none is made up.
+  claim (result.standing == :unaided) == (mine.standing == :unaided or theirs.standing == :unaided)
+  claim result.standing.is_finished() == (mine.standing.is_finished() or theirs.standing.is_finished())
+
+  keeps_theirs = theirs.standing.is_finished() and mine.standing != :unaided
+  Entry {
+    notes: mine.notes,
+    hints: Size.of(mine.hints + max(0, theirs.hints - base.hints)) else mine.hints,
+    standing: if keeps_theirs { theirs.standing } else { mine.standing },
+  }
+}
+
 // The dive to offer after this one. It passes over those that are finished.
 pub fn Logbook.next_after(self, dive: Dive) -> Dive {
   var next = following(dive)

@@ -7,36 +7,49 @@ import ./salvage { salvaged }
 
 pub const save_key = "logbook"
 
-// A slot reads all of a save or none, so it's only used to write. It tells the player when that
-// fails, and first copies a save that it can't read to "logbook.unread".
+// A slot reads all of a save or none, and stops reading once a write has failed. So it's only used
+// to write. It tells the player of a failure, and copies what it can't read to "logbook.unread".
 live slot = storage.slot(save_key, Logbook {})
 
-var text_seen = Storage.get(:local, save_key)
-pub var book = logbook_in(@text_seen, Logbook {})
+data Reading { text: Text? = none, book: Logbook = Logbook {}, is_damaged: Bool = false }
 
-fn logbook_in(stored: Text?, known: Logbook) -> Logbook {
-  text = stored else return Logbook {}
-  json.try_decode<Logbook>(text) else salvaged(text, known: known)
+// The save as this tab last read or wrote it.
+var seen = reading_of(Storage.get(:local, save_key), Logbook {})
+
+// That save, with any changes that couldn't be written yet.
+pub var book = @seen.book
+
+fn reading_of(stored: Text?, known: Logbook) -> Reading {
+  text = stored else return Reading {}
+  match json.try_decode<Logbook>(text) {
+    some(whole) => Reading { text, book: whole }
+    none => Reading { text, book: salvaged(text, known: known), is_damaged: true }
+  }
 }
 
-task report_damage {
-  run while @slot.is_unreadable
+task check_first_reading { report_damage() }
 
+fn report_damage() {
+  if not @seen.is_damaged { return }
   toasts.show("Some of your saved progress couldn’t be read.", kind: :warning, duration: 0s)
 }
 
 pub fn read_again() {
-  @slot.read_again()
   text = Storage.get(:local, save_key)
-  if text == @text_seen or @slot.has_failed { return }
-  @book = logbook_in(text, @book)
-  @text_seen = text
+  if text == @seen.text { return }
+  newest = reading_of(text, @seen.book)
+  var merged = copy newest.book
+  merged.merge(@seen.book, @book)
+  @book = merged
+  @seen = newest
+  report_damage()
 }
 
 pub fn change(make_change: fn(edit Logbook)) {
   read_again()
   make_change(edit @book)
-  changed = @book
-  @slot.change(it => it = copy changed)
-  @text_seen = Storage.get(:local, save_key)
+  @slot.set(@book)
+  if not @slot.has_failed {
+    @seen = Reading { text: Storage.get(:local, save_key), book: @book }
+  }
 }

@@ -1,5 +1,6 @@
 // Saves that this tab didn't write, or couldn't.
 import json
+import random
 import test_tabs { BrowserTab, css, open_blank_tab, open_tab, wait }
 import ./diver { advice, cards, darkened, headline, next_frame, solve, sweep }
 import ./logbook { Logbook }
@@ -203,33 +204,46 @@ test "whatever is wrong with an entry, the next save keeps those on both sides, 
 
 test "a tab that's open when the save is damaged says so, and keeps what it had read" {
   tab = open_tab("/")
+  tab.set_storage_full(each(false, true))
   sweep(tab, "C1")
-  tab.store(:local, "logbook", "not json")
+  tab.set_storage_full(false)
+  tab.store(:local, "logbook", "not json", is_heard: each(true, false))
   sweep(tab, "C2")
   expect tab.is_visible(notice)
   tab.reload()
   expect cards(tab)[0] == "29 homes left" and tab.stored(:local, "logbook.unread") == "not json"
 }
 
+const not_saved = "Your changes couldn't be saved on this device."
+
 test "a tab whose save failed saves again once there's room, beside another tab's reef" {
   set_time_limit(120s)
   first = open_tab("/?reef=pool-1")
   first.set_storage_full(true)
   sweep(first, "C1")
+  expect first.is_visible(not_saved)
   first.set_storage_full(false)
   second = open_tab("/?reef=pool-3")
   sweep(second, "D1")
   sweep(first, "C2")
+  expect not first.is_visible(not_saved)
   for tab in [first, second] { tab.reload() }
   expect cards(first)[0] == "29 homes left" and cards(second)[0] == "30 homes left"
 }
 
 // The page takes hints on the first two reefs, and another tab on the last two.
 type Event = hint | change_reef | fill_or_free | other_tab_hints(is_shared: Bool, is_heard: Bool)
-type Events = List<Event> where it.size <= 8
 
-test "after any saves and failures, a change with room saves every tab's hints" (events: Events) {
+const each_event: List<Event> = [
+  :hint, :hint, :hint, :change_reef, :change_reef, :fill_or_free, :fill_or_free,
+  :other_tab_hints(false, false), :other_tab_hints(false, true),
+  :other_tab_hints(true, false), :other_tab_hints(true, true),
+]
+
+test "after any saves and failures, a change with room saves every tab's hints" {
   set_time_limit(120s)
+  var events = each_event, rng = random.new(each(0..6))
+  rng.shuffle(edit events)
   tab = open_tab("/")
   tab.set_frame_rate(1)
   var here = 1, is_full = false, hints = [0, 0, 0]
