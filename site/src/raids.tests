@@ -1,8 +1,9 @@
 import ./rules/depths { Depth, Dive }
 import ./rules/generator { generate }
+import ./rules/sketches
 
 test "every owner chases a grazer out of its garden, without leaving it" {
-  board = generate(Dive { depth: each(Depth.all), number: each(1..=3) })
+  board = generate(Dive { depth: each(Depth.all), number: each(1, 2, 3, 28, 177) })
   for fish in 0..board.fish_count() {
     planned = raids_on(board, fish)
     expect not planned.is_empty()
@@ -21,4 +22,19 @@ test "every owner chases a grazer out of its garden, without leaving it" {
 
 fn is_inside(board: Puzzle, fish: Fish, raid: Raid, steps: F64) -> Bool {
   owns(board.reef, board.answer, fish, raid.route[steps.round().to_int_clamped()])
+}
+
+test "Sapphire's grazer keeps out of Lemon's home, and Humbug's out of its neighbors'" {
+  (depth, number, fish, home, others) = each(
+    (Depth.pool, 1, 1, "D6", "E4"),
+    (Depth.pool, 28, 1, "D5", "B7"),
+    (Depth.maze, 177, 3, "C2", "D4 E3"),
+  )
+
+  planned = raids_on(generate(Dive { depth, number }), fish)
+  expect not planned.is_empty()
+  for raid in planned {
+    expect raid.route[0] == sketches.at(home)
+    expect not raid.route.any(cell => sketches.cells(others).has(cell))
+  }
 }

@@ -82,6 +82,26 @@ test "on the finished reef, an owner darts out at a grazer and comes back" {
   expect color(tab, "E4", 0.0, -4.0) == lemon
 }
 
+// Its body, fins and stripes are all grayer than any fish or garden in a tide pool.
+fn is_grazer(paint: TestColor) -> Bool {
+  paint.a == 255 and 80 < paint.r < 200 and paint.g <= paint.r and (paint.r - paint.b).abs() < 35
+}
+
+test "in a minute on the finished reef, no grazer is seen in Lemon's home" {
+  set_time_limit(120s)
+  tab = open_tab("/")
+  tab.set_frame_rate(2)
+  solve(tab)
+  var sightings_next_door = 0
+  for _ in 0..120 {
+    wait(500ms)
+    expect not is_grazer(color(tab, "E4", 12.0, -21.0))
+    if is_grazer(color(tab, "D4", 0.0, 0.0)) { sightings_next_door += 1 }
+  }
+
+  expect sightings_next_door > 0
+}
+
 test "with reduced motion, the finished reef is a still picture" {
   tab = open_tab("/")
   tab.set_reduced_motion(true)
