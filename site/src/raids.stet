@@ -23,11 +23,19 @@ spec fn leaves_garden(raid: Raid, puzzle: Puzzle, fish: Fish) -> Bool {
     }
 }
 
+spec fn spares_neighbors(raid: Raid, puzzle: Puzzle, fish: Fish) -> Bool {
+  every other, home in puzzle.answer { other == fish or not raid.route.has(home) }
+}
+
 // These are the few that end farthest from any home, so that raids seldom run into each other.
 pub fn raids_on(puzzle: Puzzle, fish: Fish) -> List<Raid> {
   require fish < puzzle.fish_count()
   claim if are_apart(puzzle.answer) {
     every raid in result { leaves_garden(raid, puzzle, fish) }
+  }
+
+  claim if are_apart(puzzle.answer) {
+    every raid in result { spares_neighbors(raid, puzzle, fish) }
   }
 
   claim if are_apart(puzzle.answer) and puzzle.fish_count() >= 2 { not result.is_empty() }

@@ -46,6 +46,9 @@ fn fault_in(board: Puzzle) -> Literal? {
     planned = raids_on(board, fish)
     if planned.is_empty() { return "a fish has no grazer to chase" }
     if planned.any(raid => raid.edge == 0) { return "a grazer never gets into the garden" }
+    if planned.any(raid => raid.route[1..].any(cell => board.answer.has(cell))) {
+      return "a grazer is in a home"
+    }
   }
 
   if not is_finished_by_hints(board) { return "hints don't finish it" }
