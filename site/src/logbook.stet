@@ -96,13 +96,15 @@ pub fn Logbook.merge(edit self, base: Logbook, mine: Logbook) {
 
 fn merged(base: Entry, mine: Entry, theirs: Entry) -> Entry {
   claim result.notes == mine.notes
-  claim if theirs.hints >= base.hints and Size.of(mine.hints + theirs.hints - base.hints) is some(both) {
+  claim if theirs.hints >= base.hints
+      and Size.of(mine.hints + theirs.hints - base.hints) is some(both) {
     result.hints == both
   }
 
   // Neither tab loses a star or a solved reef, and none is made up.
   claim (result.standing == :unaided) == (mine.standing == :unaided or theirs.standing == :unaided)
-  claim result.standing.is_finished() == (mine.standing.is_finished() or theirs.standing.is_finished())
+  claim result.standing.is_finished()
+    == (mine.standing.is_finished() or theirs.standing.is_finished())
 
   keeps_theirs = theirs.standing.is_finished() and mine.standing != :unaided
   Entry {

@@ -1,6 +1,6 @@
 // On the finished reef, a grazer wanders into a garden, and its owner chases it out.
 import ./rules/depths { Dive }
-import ./rules/gardens { Fish, are_apart, owns }
+import ./rules/gardens { Fish, are_apart, owns, share_no_neighbor }
 import ./rules/generator { generate }
 import ./rules/grid { Cell }
 import ./rules/puzzle { Puzzle }
@@ -12,12 +12,12 @@ part proofs/raids
 // is the position in it of the garden's last cell.
 pub data Raid { route: List<Cell>, edge: Int }
 
-// It's a swim from the fish's home, which is in its garden up to `edge` and then goes two cells on.
+// It's a swim from the fish's home, which is in its garden up to `edge` and then goes on outside.
 spec fn leaves_garden(raid: Raid, puzzle: Puzzle, fish: Fish) -> Bool {
   home = puzzle.answer.get(fish) else return false
   raid.edge >= 0
-    and raid.route.size == raid.edge + 3
-    and is_swim(puzzle.reef, raid.route, home, raid.route[raid.edge + 2])
+    and raid.edge + 2 <= raid.route.size <= raid.edge + 3
+    and is_swim(puzzle.reef, raid.route, home, raid.route[raid.route.size - 1])
     and every at, cell in raid.route {
       owns(puzzle.reef, puzzle.answer, fish, cell) == (at <= raid.edge)
     }
@@ -27,7 +27,7 @@ spec fn spares_neighbors(raid: Raid, puzzle: Puzzle, fish: Fish) -> Bool {
   every other, home in puzzle.answer { other == fish or not raid.route.has(home) }
 }
 
-// These are the few that end farthest from any home, so that raids seldom run into each other.
+// A raid ends two cells outside the garden. If those are all neighbors' homes, it stops one short.
 pub fn raids_on(puzzle: Puzzle, fish: Fish) -> List<Raid> {
   require fish < puzzle.fish_count()
   claim if are_apart(puzzle.answer) {
@@ -36,6 +36,29 @@ pub fn raids_on(puzzle: Puzzle, fish: Fish) -> List<Raid> {
 
   claim if are_apart(puzzle.answer) {
     every raid in result { spares_neighbors(raid, puzzle, fish) }
+  }
+
+  claim if are_apart(puzzle.answer) and share_no_neighbor(puzzle.reef, puzzle.answer) {
+    every raid in result { raid.edge >= 1 }
+  }
+
+  claim if are_apart(puzzle.answer) and puzzle.fish_count() >= 2 { not result.is_empty() }
+
+  long = long_raids_on(puzzle, fish)
+  proof raids_have_room(long, puzzle, fish)
+  clear = long.filter(raid => not puzzle.answer.has(raid.route[raid.route.size - 1]))
+  if clear.is_empty() { long.map(cut_short) } else { clear }
+}
+
+fn cut_short(raid: Raid) -> Raid { Raid { ..raid, route: raid.route[..raid.route.size - 1] } }
+
+// These are the few that end farthest from any home, so that raids seldom run into each other.
+fn long_raids_on(puzzle: Puzzle, fish: Fish) -> List<Raid> {
+  require fish < puzzle.fish_count()
+  claim if are_apart(puzzle.answer) {
+    every raid in result {
+      leaves_garden(raid, puzzle, fish) and raid.route.size == raid.edge + 3
+    }
   }
 
   claim if are_apart(puzzle.answer) and puzzle.fish_count() >= 2 { not result.is_empty() }
@@ -54,7 +77,9 @@ pub fn raids_on(puzzle: Puzzle, fish: Fish) -> List<Raid> {
     }
 
     invariant if are_apart(puzzle.answer) {
-      every raid in found { leaves_garden(raid, puzzle, fish) }
+      every raid in found {
+        leaves_garden(raid, puzzle, fish) and raid.route.size == raid.edge + 3
+      }
     }
 
     proof garden_comes_first(puzzle, fish, route)
@@ -72,6 +97,17 @@ pub fn raids_on(puzzle: Puzzle, fish: Fish) -> List<Raid> {
 pub proof fn every_fish_has_a_raid(dive: Dive, fish: Fish) {
   claim if generate(dive) returns board and fish < dive.depth.fish_count {
     if raids_on(board, fish) returns planned { not planned.is_empty() }
+  }
+}
+
+// On every reef, a grazer's route has a cell of the garden to feed in, and no neighbor's home.
+pub proof fn every_raid_is_a_chase(dive: Dive, fish: Fish) {
+  claim if generate(dive) returns board and fish < dive.depth.fish_count {
+    if raids_on(board, fish) returns planned {
+      every raid in planned {
+        raid.edge >= 1 and leaves_garden(raid, board, fish) and spares_neighbors(raid, board, fish)
+      }
+    }
   }
 }
 
@@ -104,7 +140,8 @@ pub fn Raid.owner_at(self, seconds: F64) -> F64 {
 
 // The grazer feeds until the owner is almost on it, and then stays just ahead.
 pub fn Raid.grazer_at(self, seconds: F64) -> F64 {
-  (meal, exit) = (F64(max(1, @edge - 1)), F64(@route.size - 1))
+  // It keeps a little short of the last cell's center, or its tail could reach into a home beyond.
+  (meal, exit) = (F64(max(1, @edge - 1)), F64(@route.size - 1) - 0.1)
   undisturbed = exit + (meal - exit) * progress(seconds, 0.0, grazing_at)
   chased = max(undisturbed, @owner_at(seconds) + 0.9)
   chased + (exit - chased) * progress(seconds, standoff_at - 0.4, return_at)

@@ -14,7 +14,7 @@ test "every owner chases a grazer out of its garden, without leaving it" {
       for tenth in 0..=75 {
         seconds = F64(tenth) / 10.0
         expect is_inside(board, fish, raid, raid.owner_at(seconds))
-        expect raid.owner_at(seconds) < raid.grazer_at(seconds)
+        expect raid.owner_at(seconds) < raid.grazer_at(seconds) < F64(raid.route.size - 1)
       }
     }
   }

@@ -85,3 +85,80 @@ proof fn some_route_leaves(puzzle: Puzzle, fish: Fish) {
   garden_comes_first(puzzle, fish, route)
   exit_is_on_the_way(puzzle, fish, goal)
 }
+
+// Only a fish's own home can be as near as one step to its garden.
+proof fn no_rival_lives_beside(puzzle: Puzzle, fish: Fish, owned: Cell, beside: Cell) {
+  require are_apart(puzzle.answer) and owns(puzzle.reef, puzzle.answer, fish, owned)
+  require puzzle.reef.water.has(owned) and grid.touches(owned, beside)
+  claim every rival, home in puzzle.answer { rival == fish or home != beside }
+
+  prove grid.touches(beside, owned)
+  prove if puzzle.answer.has(beside) { puzzle.reef.steps(beside, owned) <= 1 }
+  prove owned == puzzle.answer[fish] or puzzle.reef.steps(puzzle.answer[fish], owned) >= 1
+}
+
+spec fn spares_neighbors_until_last(raid: Raid, puzzle: Puzzle, fish: Fish) -> Bool {
+  every at in 0..raid.route.size - 1 {
+    every rival, home in puzzle.answer { rival == fish or home != raid.route[at] }
+  }
+}
+
+proof fn only_exit_can_be_a_home(raid: Raid, puzzle: Puzzle, fish: Fish) {
+  require are_apart(puzzle.answer) and leaves_garden(raid, puzzle, fish)
+  claim spares_neighbors_until_last(raid, puzzle, fish)
+
+  prove every at in 1..raid.route.size - 1 {
+    every rival, home in puzzle.answer { rival == fish or home != raid.route[at] }
+  } by {
+    no_rival_lives_beside(puzzle, fish, raid.route[at - 1], raid.route[at])
+  }
+}
+
+proof fn one_step_touches(puzzle: Puzzle, from: Cell, to: Cell) {
+  require puzzle.reef.water.has(from) and puzzle.reef.water.has(to)
+  claim from == to or grid.touches(from, to) or puzzle.reef.steps(from, to) >= 2
+}
+
+// A route's first step is to a cell that no other home touches, so it's still in the garden.
+proof fn first_step_is_owned(raid: Raid, puzzle: Puzzle, fish: Fish) {
+  require are_apart(puzzle.answer) and share_no_neighbor(puzzle.reef, puzzle.answer)
+  require leaves_garden(raid, puzzle, fish)
+  claim raid.edge >= 1
+
+  (own, next) = (puzzle.answer[fish], raid.route[1])
+  prove puzzle.reef.water.has(next) and grid.touches(own, next) and grid.touches(next, own)
+  prove puzzle.reef.steps(own, next) <= 1
+  prove every rival, home in puzzle.answer {
+    rival == fish or (home != next and not grid.touches(home, next))
+  }
+
+  prove every rival, home in puzzle.answer {
+    rival == fish or puzzle.reef.steps(home, next) >= 2
+  } by {
+    one_step_touches(puzzle, home, next)
+  }
+
+  prove owns(puzzle.reef, puzzle.answer, fish, next)
+}
+
+proof fn raids_have_room(planned: [Raid], puzzle: Puzzle, fish: Fish) {
+  require if are_apart(puzzle.answer) {
+    every raid in planned { leaves_garden(raid, puzzle, fish) }
+  }
+
+  claim if are_apart(puzzle.answer) {
+    every raid in planned { spares_neighbors_until_last(raid, puzzle, fish) }
+  }
+
+  claim if are_apart(puzzle.answer) and share_no_neighbor(puzzle.reef, puzzle.answer) {
+    every raid in planned { raid.edge >= 1 }
+  }
+
+  if not are_apart(puzzle.answer) { return }
+  prove every raid in planned { spares_neighbors_until_last(raid, puzzle, fish) } by {
+    only_exit_can_be_a_home(raid, puzzle, fish)
+  }
+
+  if not share_no_neighbor(puzzle.reef, puzzle.answer) { return }
+  prove every raid in planned { raid.edge >= 1 } by { first_step_is_owned(raid, puzzle, fish) }
+}

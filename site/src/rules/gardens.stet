@@ -14,6 +14,17 @@ pub spec fn are_apart(homes: [Cell]) -> Bool {
   }
 }
 
+// No cell of water touches two homes.
+pub spec fn share_no_neighbor(reef: Reef, homes: [Cell]) -> Bool {
+  every later in 0..homes.size {
+    every earlier in 0..later {
+      not any cell in reef.water {
+        touches(homes[earlier], cell) and touches(cell, homes[later])
+      }
+    }
+  }
+}
+
 // A cell belongs to the fish that can swim there in fewer steps than any other.
 pub fn owns(reef: Reef, homes: [Cell], fish: Fish, cell: Cell) -> Bool {
   claim result

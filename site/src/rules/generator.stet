@@ -2,7 +2,7 @@
 import random { Rng }
 import ./clues { Clue, Patch }
 import ./depths { Depth, Dive }
-import ./gardens { are_apart, garden_size, owns, tenure }
+import ./gardens { are_apart, garden_size, owns, share_no_neighbor, tenure }
 import ./grid { Cell, touches }
 import ./puzzle { Puzzle }
 import ./reef { Reef }
@@ -12,9 +12,12 @@ const least_steps_between_homes = 3
 
 // It has its depth's fish, which live apart, and no clue is on a home.
 spec fn is_playable(board: Puzzle, depth: Depth) -> Bool {
-  board.answer.size == depth.fish_count and are_apart(board.answer) and every clue in board.clues {
-    every cell in clue.cells() { not board.answer.has(cell) }
-  }
+  board.answer.size == depth.fish_count
+    and are_apart(board.answer)
+    and share_no_neighbor(board.reef, board.answer)
+    and every clue in board.clues {
+      every cell in clue.cells() { not board.answer.has(cell) }
+    }
 }
 
 pub fn generate(dive: Dive) -> Puzzle {
@@ -64,7 +67,10 @@ fn roomiest(choices: [Cell], coral: [Cell], edit rng: Rng) -> Cell? {
 
 fn hide_fish(reef: Reef, count: Size, edit rng: Rng) -> List<Cell>? {
   claim if result is some(found) {
-    found.size == count and are_apart(found) and every home in found { reef.water.has(home) }
+    found.size == count
+      and are_apart(found)
+      and share_no_neighbor(reef, found)
+      and every home in found { reef.water.has(home) }
   }
 
   var free = reef.water, homes = List<Cell>()
@@ -73,7 +79,18 @@ fn hide_fish(reef: Reef, count: Size, edit rng: Rng) -> List<Cell>? {
       reef.water.has(cell) and every home in homes { home != cell and not touches(home, cell) }
     }
 
+    invariant share_no_neighbor(reef, homes) and every home in homes { reef.water.has(home) }
+    invariant every cell in free {
+      every home in homes { reef.steps(home, cell) >= least_steps_between_homes }
+    }
+
     home = try rng.choice(free)
+    prove every other in homes {
+      every cell in reef.water {
+        if touches(other, cell) { reef.steps(other, cell) <= 1 and not touches(cell, home) }
+      }
+    }
+
     homes.push(home)
     free.retain(cell => reef.steps(home, cell) >= least_steps_between_homes)
   }
@@ -122,10 +139,12 @@ fn has_every_kind(shown: [Clue]) -> Bool {
 
 // Drops each clue that the puzzle can do without.
 fn pared(full: Puzzle) -> Puzzle {
+  claim result.reef == full.reef
   claim result.answer == full.answer and every clue in result.clues { full.clues.has(clue) }
 
   var best = full
   for clue in full.clues {
+    invariant best.reef == full.reef
     invariant best.answer == full.answer and every kept in best.clues { full.clues.has(kept) }
 
     rest = best.clues.filter(other => other != clue)
