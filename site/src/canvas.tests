@@ -1,7 +1,7 @@
 // Reads the reef's canvas back at every depth, and compares it with the proved rules.
 import json
 import test_tabs { BrowserTab, TestColor, css, open_blank_tab, wait }
-import ./diver { headline, lemon, sapphire, select }
+import ./diver { advice, headline, lemon, sapphire, select }
 import ./draw/layout { Camera, Label, Point, cell_under, center_of }
 import ./draw/lettering { Lettering }
 import ./draw/shapes { Pen, ink }
@@ -214,6 +214,18 @@ fn Screen.has_halo(self, clue: Clue) -> Bool {
     paint = @paint_at(middle(clue) + Point { x, y: -25.3 })
     min(paint.r, paint.b) > 190 and paint.a > 170
   })
+}
+
+fn Screen.lit_clues(self) -> List<Clue> {
+  wait(250ms)
+  @board.clues.filter(clue => @has_halo(clue))
+}
+
+test "of two borders between the same fish, the one to look at again is lit" {
+  screen = open_reef("pool-17")
+  screen.place_all(cells("E5 F3"))
+  expect headline(screen.tab) == "That fits 2 of the 4 clues"
+  expect screen.lit_clues().map(clue => names(clue.cells())) == ["B6 A6"]
 }
 
 const tints = [(210, 180, 20), (80, 115, 230), (240, 90, 10), (180, 195, 200), (220, 80, 170)]
