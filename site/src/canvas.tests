@@ -18,6 +18,7 @@ import ./rules/notes { Notes }
 import ./rules/puzzle { Puzzle }
 import ./rules/sketches { at, cells, names }
 import ./species { color_of, name_of }
+import ./words { describe }
 
 // It paints nothing, so a label's place shows what the label would be written on.
 type UnpaintedLettering {}
@@ -226,6 +227,22 @@ test "of two borders between the same fish, the one to look at again is lit" {
   screen.place_all(cells("E5 F3"))
   expect headline(screen.tab) == "That fits 2 of the 4 clues"
   expect screen.lit_clues().map(clue => names(clue.cells())) == ["B6 A6"]
+}
+
+test "a broken clue is lit just while the advice names it, whichever tool is in hand" {
+  set_time_limit(120s)
+  screen = open_reef(each("pool-1", "lagoon-9999", "maze-9999"))
+  homes = screen.board.answer.reversed()
+  screen.place_all(homes)
+  screen.tab.click("Measure")
+  screen.click(homes[0])
+  expect screen.lit_clues().is_empty() and not advice(screen.tab).starts_with("Look again")
+  for tool in ["Pencil", "Place"] {
+    screen.tab.click(tool)
+    lit = screen.lit_clues()
+    expect lit.size == 1 and not lit[0].holds(screen.board.reef, homes)
+    expect advice(screen.tab).starts_with("Look again at {describe(lit[0])}.")
+  }
 }
 
 const tints = [(210, 180, 20), (80, 115, 230), (240, 90, 10), (180, 195, 200), (220, 80, 170)]
