@@ -10,7 +10,7 @@ live advice = current_advice()
 fn current_advice() -> Advice {
   if game.hint is some(hint) { return explain(game.puzzle.reef, hint) }
   if game.is_solved { return about_winning() }
-  if game.tool != :measure and not game.broken.is_empty() { return about_broken(game.broken) }
+  if game.questioned is some(clue) { return about_broken(clue) }
   about_tool(name_of(game.chosen))
 }
 
@@ -23,11 +23,11 @@ fn about_winning() -> Advice {
   }
 }
 
-fn about_broken(broken: [Clue]) -> Advice {
+fn about_broken(clue: Clue) -> Advice {
   total = game.puzzle.clues.size
   Advice {
-    title: "That fits {total - broken.size} of the {total} clues",
-    detail: "Look again at {describe(broken[0])}. Drag a fish, and watch the borders move.",
+    title: "That fits {total - game.broken.size} of the {total} clues",
+    detail: "Look again at {describe(clue)}. Drag a fish, and watch the borders move.",
   }
 }
 

@@ -4,7 +4,7 @@ import storage
 import extra/undo { History }
 import ./lesson { Lesson, illustrating, measuring }
 import ./logbook { as_saved }
-import ./rules/clues { Patch }
+import ./rules/clues { Clue, Patch }
 import ./rules/depths { Dive }
 import ./rules/gardens { Fish }
 import ./rules/generator { generate }
@@ -42,6 +42,9 @@ pub live is_celebrating = @is_solved and @hint is none
 // Clues are only judged once every fish is somewhere.
 pub live is_judged = @located.size == @puzzle.fish_count()
 pub live broken = @shown.broken_clues(@puzzle)
+
+// The broken clue that the player is asked to look at again. A hint or Measure has its own advice.
+pub live questioned: Clue? = if @hint is none and @tool != :measure { @broken.first() } else { none }
 
 // Gardens would get in the way of penciling, so then they wait for the last fish.
 live shows_gardens = @is_judged or @tool == :place or (@current_stroke?.is_carrying() else false)

@@ -19,6 +19,7 @@ live picture = Scene {
   plots: game.plots,
   broken: if game.is_judged { game.broken } else { none },
   lesson: game.overlay,
+  lit: game.questioned else game.overlay?.clue,
   chosen: game.chosen,
   cursor: pointer.cursor,
 }

@@ -19,7 +19,7 @@ pub fn draw_clue(pen: Pen, clue: Clue) {
   for label in labels_of(clue) { Lettering.write(pen, label, ink) }
 }
 
-// A pulsing halo for the clue that a hint is about.
+// A pulsing halo for the clue that the advice is about.
 pub fn draw_spotlight(pen: Pen, clue: Clue, seconds: F64) {
   disc(pen, middle_of(clue), 34.0 + 2.0 * (seconds * 4.0).sin(), "rgb(255 255 255 / 0.35)")
   outline(pen, 2.0, "white")

@@ -24,6 +24,8 @@ pub data Scene {
   // This is none until the clues can be judged.
   broken: List<Clue>?,
   lesson: Lesson?,
+  // The clue that the advice is about.
+  lit: Clue?,
   chosen: Fish,
   cursor: Cell?,
 }
@@ -43,7 +45,7 @@ pub fn draw_scene(pen: Pen, puzzle: Puzzle, scene: Scene, seconds: F64, age: F64
     draw_damselfish(pen, home.fish, hovering(home.fish, center_of(home.cell), seconds))
   }
 
-  if scene.lesson?.clue is some(clue) { draw_spotlight(pen, clue, seconds) }
+  if scene.lit is some(clue) { draw_spotlight(pen, clue, seconds) }
 
   // Clues go on top, so that no fish can hide one.
   for clue in puzzle.clues { draw_clue(pen, clue) }
