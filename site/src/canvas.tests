@@ -2,7 +2,7 @@
 import json
 import test_tabs { BrowserTab, TestColor, css, open_blank_tab, wait }
 import ./diver { advice, headline, lemon, sapphire, select }
-import ./draw/layout { Camera, Label, Point, cell_under, center_of }
+import ./draw/layout { Camera, Label, Point, cell_under, center_of, polar }
 import ./draw/lettering { Lettering }
 import ./draw/shapes { Pen, ink }
 import ./draw/spots { labels_of, verdict_spot }
@@ -185,6 +185,35 @@ test "measuring writes its steps on every cell of water" {
   expect reef.steps(at("I10"), at("A1")) > 10
   expect screen.numbers(next_writing())
     == reef.water.map(cell => numbered(cell, "{reef.steps(cell, at("A1"))}", "#c9fbf1")).sorted()
+}
+
+// A pale, see-through aqua, which is no fish's color.
+fn is_ripple(paint: TestColor) -> Bool {
+  paint.b >= paint.g > max(140, paint.r + 30) and 100 < paint.a < 255
+}
+
+// Looks along the way in from `inner`, but off to one side, where no border's tab reaches.
+fn Screen.has_ripple(self, inner: Cell, cell: Cell) -> Bool {
+  way = (center_of(cell) - center_of(inner)).angle() + 0.33
+  [64.0, 66.0, 68.0].any(length => is_ripple(@paint_at(center_of(inner) + polar(way, length))))
+}
+
+fn Screen.is_bare_between(self, first: Cell, second: Cell) -> Bool {
+  @paint_at(center_of(first).toward(center_of(second), 0.5)).a == 0
+}
+
+test "a hint's rings show in every cell, and don't join the crosses" {
+  set_time_limit(120s)
+  screen = open_reef("maze-77")
+  for _ in 0..14 { screen.tab.click("Hint") }
+  wait(250ms)
+  expect headline(screen.tab) == "4 homes ruled out for Lemon"
+  expect screen.is_bare_between(at("A1"), at("B1")) and screen.is_bare_between(at("B1"), at("C1"))
+  for (inner, ring) in [("C7", "B7 C6 D7"), ("B7 C6 D7", "A7 B5 B8 C5 D5 E7 E8")] {
+    for cell in cells(ring) {
+      expect cells(inner).any(it => grid.touches(it, cell) and screen.has_ripple(it, cell))
+    }
+  }
 }
 
 test "each hint in a maze lights its clue, numbers its homes, and saves just its own crosses" {
