@@ -216,6 +216,23 @@ test "a hint's rings show in every cell, and don't join the crosses" {
   }
 }
 
+test "a ripple crosses each step away from the center, and no step back" {
+  set_time_limit(120s)
+  screen = open_reef("maze-9999")
+  (reef, center) = (screen.board.reef, at("F6"))
+  screen.tab.click("Measure")
+  screen.click(center)
+  wait(250ms)
+  for inner in reef.water {
+    for cell in reef.ring(center, reef.steps(inner, center) + 1) {
+      if not grid.touches(inner, cell) { continue }
+      has_token = screen.board.clues.any(clue => clue.cells() == [cell])
+      expect has_token or screen.has_ripple(inner, cell)
+      expect inner == center or not screen.has_ripple(cell, inner)
+    }
+  }
+}
+
 test "each hint in a maze lights its clue, numbers its homes, and saves just its own crosses" {
   set_time_limit(5m)
   screen = open_reef("maze-9999")
