@@ -192,10 +192,10 @@ fn is_ripple(paint: TestColor) -> Bool {
   paint.b >= paint.g > max(140, paint.r + 30) and 100 < paint.a < 255
 }
 
-// Looks along the way in from `inner`, but off to one side, where no border's tab reaches.
+// Looks along the way in from `inner`, but a little to one side of the cell's number.
 fn Screen.has_ripple(self, inner: Cell, cell: Cell) -> Bool {
-  way = (center_of(cell) - center_of(inner)).angle() + 0.33
-  [64.0, 66.0, 68.0].any(length => is_ripple(@paint_at(center_of(inner) + polar(way, length))))
+  way = (center_of(cell) - center_of(inner)).angle() + 0.11
+  [70.0, 71.0, 72.0].any(length => is_ripple(@paint_at(center_of(inner) + polar(way, length))))
 }
 
 fn Screen.is_bare_between(self, first: Cell, second: Cell) -> Bool {

@@ -44,7 +44,11 @@ pub live is_judged = @located.size == @puzzle.fish_count()
 pub live broken = @shown.broken_clues(@puzzle)
 
 // The broken clue that the player is asked to look at again. A hint or Measure has its own advice.
-pub live questioned: Clue? = if @hint is none and @tool != :measure { @broken.first() } else { none }
+pub live questioned: Clue? = if @hint is none and @tool != :measure {
+  @broken.first()
+} else {
+  none
+}
 
 // Gardens would get in the way of penciling, so then they wait for the last fish.
 live shows_gardens = @is_judged or @tool == :place or (@current_stroke?.is_carrying() else false)

@@ -122,11 +122,11 @@ test "measuring spreads rings around the coral, which stay while penciling" {
   sweep(tab, "A1")
   wait(2s)
 
-  // B2 and C2 are both on the first ring, but B2 and B1 are on different ones.
-  expect color(tab, "B2", -21.6, 37.5).a > 50 and color(tab, "B2", -43.3, 0.0).a == 0
+  // The first ring crosses C2 on the side that faces C3.
+  expect color(tab, "C2", 18.5, 20.0).a > 50 and color(tab, "C2", -18.5, 20.0).a == 0
   tab.click("Hide rings")
   next_frame()
-  expect color(tab, "B2", -21.6, 37.5).a == 0
+  expect color(tab, "C2", 18.5, 20.0).a == 0
 }
 
 test "measuring from a clue says what it means" {

@@ -3,13 +3,17 @@ import browser
 import ../lesson { Count, Lesson }
 import ../rules/grid { Cell, touches }
 import ../rules/reef { Reef }
-import ./layout { Label, center_of }
+import ./layout { Label, center_of, polar }
 import ./lettering { Lettering }
+import ./ripples { crest, ripples, wake }
 import ./scenery { tile_size }
 import ./shapes { Pen, disc, faded, hexagon, ink, outline, trace_hexagon }
 import ./spots { Spot, count_spots }
 
 const steps_a_second = 8.0
+
+// No fish has this color, so a ring can't be taken for one's crosses.
+const foam = "#7deeff"
 
 // Goes from 0 to 1 as the wave passes this distance.
 fn arrival(steps: Int, age: F64) -> F64 {
@@ -30,9 +34,8 @@ pub fn draw_rings(pen: Pen, reef: Reef, lesson: Lesson, age: F64) {
   trace_hexagon(pen, center_of(lesson.center), tile_size - 4.0)
   outline(pen, 4.0, lesson.color)
   for steps in 0..reef.water.size {
-    ring = reef.ring(lesson.center, steps)
-    if ring.is_empty() { break }
-    faded(pen, arrival(steps, age), () => draw_ring(pen, ring, lesson.color, swell(steps, age)))
+    if reef.ring(lesson.center, steps).is_empty() { break }
+    faded(pen, arrival(steps, age), () => draw_ring(pen, reef, lesson.center, steps, swell(steps, age)))
   }
 }
 
@@ -53,23 +56,23 @@ fn draw_finding(pen: Pen, cell: Cell, lesson: Lesson) {
   }
 }
 
-fn draw_ring(pen: Pen, ring: [Cell], color: Str, glow: F64) {
-  faded(pen, 0.35 * glow, () => {
-    for cell in ring { hexagon(pen, center_of(cell), tile_size, color) }
+fn draw_ring(pen: Pen, reef: Reef, center: Cell, steps: Int, glow: F64) {
+  faded(pen, 0.25 * glow, () => {
+    for cell in reef.ring(center, steps) { hexagon(pen, center_of(cell), tile_size, foam) }
   })
 
-  // It's all one path, so that the joins aren't painted twice. Each cell also gets a tiny line
-  // to itself, so that one with no neighbor on the ring still shows as a dot.
-  pen.begin_path()
-  for cell in ring {
-    from = center_of(cell)
-    for other in ring.filter(it => it == cell or (it < cell and touches(it, cell))) {
-      pen.move_to(from.x, from.y)
-      pen.line_to(center_of(other).x + 0.01, center_of(other).y)
+  for (radius, width, opacity) in [(wake, 2.0, 0.3), (crest, 3.5, 0.7)] {
+    // It's all one path, so that the joins aren't painted twice.
+    pen.begin_path()
+    for arc in ripples(reef, center, steps, radius) {
+      source = center_of(arc.source)
+      start = source + polar(arc.from, radius)
+      pen.move_to(start.x, start.y)
+      pen.arc(source.x, source.y, radius, arc.from, arc.to)
     }
-  }
 
-  faded(pen, 0.26 + 0.5 * glow, () => outline(pen, 7.0 + 7.0 * glow, color))
+    faded(pen, opacity + 0.4 * glow, () => outline(pen, width * (1.0 + 0.6 * glow), foam))
+  }
 }
 
 // The numbers keep clear of the clues' `labels`, and of the middle of each cell that's `covered`.
