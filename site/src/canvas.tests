@@ -176,6 +176,31 @@ test "one clue's verdict doesn't hide another clue" {
   screen.expect_no_label_hidden()
 }
 
+// About how much of a cell is under solid paint. A whole fish covers some 2,200 square units.
+fn Screen.covered_area(self, cell: Cell) -> Int {
+  wait(250ms)
+  var area = 0
+  for x in -42..=42 by 7 {
+    for y in -49..=49 by 7 {
+      point = center_of(cell) + Point { x: F64(x), y: F64(y) }
+      if cell_under(@dive.depth, point) == cell and @paint_at(point).a == 255 { area += 49 }
+    }
+  }
+
+  area
+}
+
+test "a fish that's placed on a size or a dispute isn't lost under it" {
+  set_time_limit(120s)
+  (screen, cell) = (open_reef("pool-17"), at(each("E5", "F3")))
+  clue_area = screen.covered_area(cell)
+  screen.place_all([cell])
+
+  // This puts away the garden's fence and the cursor, which are solid too.
+  screen.tab.click("Pencil")
+  expect screen.covered_area(cell) - clue_area > 900
+}
+
 test "measuring writes its steps on every cell of water" {
   set_time_limit(120s)
   screen = open_reef("maze-9999")
