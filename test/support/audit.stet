@@ -1,8 +1,8 @@
 // Goes through the published reefs, to check what can't be proved of them.
 import crc
 import parallel
-import /site/src/draw/layout { Label, Point }
-import /site/src/draw/spots { Spot, count_spots, covered_cells, labels_of, verdict_spot }
+import /site/src/draw/layout { Label, Point, center_of }
+import /site/src/draw/spots { Spot, count_spots, covered_cells, labels_of, middle_of, verdict_spot }
 import /site/src/raids { raids_on }
 import /site/src/rules/clues { Clue }
 import /site/src/rules/depths { Depth, Dive, ReefNumber }
@@ -53,6 +53,7 @@ fn fault_in(board: Puzzle) -> Literal? {
 
   if not is_finished_by_hints(board) { return "hints don't finish it" }
   if can_hide_a_clue(board) { return "a verdict or a ring's number can hide a clue" }
+  if can_hide_a_fish(board) { return "a clue can hide a fish" }
   none
 }
 
@@ -76,6 +77,15 @@ fn hides(mark: Spot, label: Label) -> Bool {
   shares.any(across => shares.any(down => {
     offset = Point { x: across * F64(label.text.size), y: down } * label.size
     (label.center + offset - mark.center).length() < mark.radius
+  }))
+}
+
+// A fish's eye, its middle, its back, its belly and the root of its tail, whichever way it faces.
+const features = [(-20.0, -4.0), (20.0, -4.0), (0.0, 0.0), (0.0, -16.0), (0.0, 16.0)]
+
+fn can_hide_a_fish(board: Puzzle) -> Bool {
+  board.clues.flat_map(clue => clue.cells()).any(cell => features.any(((x, y)) => {
+    board.clues.any(clue => (center_of(cell) + Point { x, y } - middle_of(clue)).length() < 21.0)
   }))
 }
 

@@ -35,7 +35,11 @@ pub fn draw_rings(pen: Pen, reef: Reef, lesson: Lesson, age: F64) {
   outline(pen, 4.0, lesson.color)
   for steps in 0..reef.water.size {
     if reef.ring(lesson.center, steps).is_empty() { break }
-    faded(pen, arrival(steps, age), () => draw_ring(pen, reef, lesson.center, steps, swell(steps, age)))
+    faded(
+      pen,
+      arrival(steps, age),
+      () => draw_ring(pen, reef, lesson.center, steps, swell(steps, age)),
+    )
   }
 }
 
