@@ -2,10 +2,10 @@
 import json
 import test_tabs { BrowserTab, TestColor, css, open_blank_tab, wait }
 import ./diver { advice, headline, lemon, sapphire, select }
+import ./draw/arrangement { arrange }
 import ./draw/layout { Camera, Label, Point, cell_under, center_of, polar }
 import ./draw/lettering { Lettering }
 import ./draw/shapes { Pen, ink }
-import ./draw/spots { labels_of, verdict_spot }
 import ./lesson { illustrating }
 import ./logbook { Logbook }
 import ./rules/clues { Clue, Patch }
@@ -201,6 +201,26 @@ test "a fish that's placed on a size or a dispute isn't lost under it" {
   expect screen.covered_area(cell) - clue_area > 900
 }
 
+test "fish and the clues in their cells are all painted clear of each other" {
+  set_time_limit(120s)
+  (screen, homes) = (open_reef("pool-17"), cells(each("E5 F3", "B6 B5")))
+  screen.place_all(homes)
+  inked = next_writing().map(it => it.label)
+  expect inked.map(it => "{it.text} {names([cell_under(:pool, it.center) else 0])}").join(", ")
+    == "L B6, S A6, L E5, 11 E5, L B6, S B5, L F3, S F3"
+  for label in inked {
+    expect screen.paint_at(label.center) == if label.text == "S" { sapphire } else { lemon }
+  }
+
+  located = List.filled_by(2, fish => Patch { fish, cell: homes[fish] })
+  for it in arrange(screen.board.clues, located, none, []).swimmers {
+    expect cell_under(:pool, it.center) == homes[it.fish]
+    for x in [-9.0, 0.0, 9.0] {
+      expect screen.paint_at(it.center + Point { x, y: -3.0 } * it.size) == paints[it.fish]
+    }
+  }
+}
+
 test "measuring writes its steps on every cell of water" {
   set_time_limit(120s)
   screen = open_reef("maze-9999")
@@ -343,8 +363,10 @@ test "five misplaced fish each get their garden, and each clue gets its verdict"
       == if claimants(reef, homes, cell) is [owner] { some(owner) } else { none }
   }
 
-  for clue in screen.board.clues {
-    spot = verdict_spot(clue, screen.board.clues.flat_map(labels_of))
+  located = List.filled_by(5, fish => Patch { fish, cell: homes[fish] })
+  verdicts = arrange(screen.board.clues, located, some([]), []).verdicts
+  for index, clue in screen.board.clues {
+    spot = verdicts[index].spot
     expect (spot.center - middle(clue)).length() < 29.0
     badge = screen.paint_at(spot.center + Point { y: -7.0 })
     expect badge == if clue.holds(reef, homes) { kept } else { broken }

@@ -4,7 +4,7 @@ import ./draw/clue_marks { draw_clue }
 import ./draw/example { draw_example }
 import ./draw/fish { Pose, draw_damselfish }
 import ./draw/layout { Point }
-import ./draw/spots { middle_of }
+import ./draw/tokens { Token }
 import ./rules/clues { Clue }
 import ./rules/gardens { Fish }
 
@@ -53,8 +53,9 @@ fn paint(canvas: HTMLCanvasElement, subject: Subject) {
     :fish(fish) => draw_damselfish(pen, fish, Pose { at: Point { x: 86.0, y: 60.0 }, size: 2.1 })
     :clue(clue) => {
       pen.scale(2, 2)
-      pen.translate(32.0 - middle_of(clue).x, 32.0 - middle_of(clue).y)
-      draw_clue(pen, clue)
+      token = Token.of(clue)
+      pen.translate(32.0 - token.center.x, 32.0 - token.center.y)
+      draw_clue(pen, token)
     }
     :example => {
       pen.scale(2, 2)

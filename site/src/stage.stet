@@ -1,5 +1,6 @@
 // The reef's two canvases. The scenery is painted once, and what's above it on every frame.
 import browser
+import ./draw/arrangement { arrange }
 import ./draw/finale { draw_finale }
 import ./draw/layout { Camera, Point }
 import ./draw/scene { Scene, draw_scene }
@@ -13,11 +14,17 @@ import ./raids { raids_on }
 import ./rules/depths { Dive }
 import ./rules/grid
 
+live arranged = arrange(
+  game.puzzle.clues,
+  game.located,
+  if game.is_judged { game.broken } else { none },
+  game.overlay?.counts else [],
+)
+
 live picture = Scene {
   open: game.open,
-  located: game.located,
+  arrangement: @arranged,
   plots: game.plots,
-  broken: if game.is_judged { game.broken } else { none },
   lesson: game.overlay,
   lit: game.questioned else game.overlay?.clue,
   chosen: game.chosen,
@@ -97,7 +104,7 @@ pub fn prefers_stillness() -> Bool { Window.matches_media("(prefers-reduced-moti
 
 fn draw_frame(pen: Pen, seconds: F64, age: F64) {
   if game.is_celebrating {
-    draw_finale(pen, game.puzzle, game.plots, @plans, age)
+    draw_finale(pen, @arranged.tokens, game.plots, @plans, age)
   } else {
     draw_scene(pen, game.puzzle, @picture, seconds, age)
   }

@@ -1,8 +1,6 @@
 // Goes through the published reefs, to check what can't be proved of them.
 import crc
 import parallel
-import /site/src/draw/layout { Label, Point, center_of }
-import /site/src/draw/spots { Spot, count_spots, covered_cells, labels_of, middle_of, verdict_spot }
 import /site/src/raids { raids_on }
 import /site/src/rules/clues { Clue }
 import /site/src/rules/depths { Depth, Dive, ReefNumber }
@@ -11,6 +9,7 @@ import /site/src/rules/grid { Cell }
 import /site/src/rules/hints { give_hint }
 import /site/src/rules/notes { Notes }
 import /site/src/rules/puzzle { Puzzle }
+import ./crowding
 
 // Checks a depth's reefs from 1 to `last`, and prints what's wrong. Links and saved marks only name
 // a reef, so if their checksum isn't the one that was `published`, it's the code that's wrong.
@@ -52,41 +51,7 @@ fn fault_in(board: Puzzle) -> Literal? {
   }
 
   if not is_finished_by_hints(board) { return "hints don't finish it" }
-  if can_hide_a_clue(board) { return "a verdict or a ring's number can hide a clue" }
-  if can_hide_a_fish(board) { return "a clue can hide a fish" }
-  none
-}
-
-// A cell can get one number or two, and the player can put a fish in any.
-fn can_hide_a_clue(board: Puzzle) -> Bool {
-  labels = board.clues.flat_map(labels_of)
-  covered = covered_cells(board.clues, [])
-  var marks = board.clues.map(clue => verdict_spot(clue, labels))
-  for cell in board.reef.water {
-    for how_many in [1, 2] {
-      marks += count_spots(cell, how_many, covered.has(cell), labels)
-      marks += count_spots(cell, how_many, true, labels)
-    }
-  }
-
-  marks.any(mark => labels.any(label => hides(mark, label)))
-}
-
-fn hides(mark: Spot, label: Label) -> Bool {
-  shares = [-0.3, 0.0, 0.3]
-  shares.any(across => shares.any(down => {
-    offset = Point { x: across * F64(label.text.size), y: down } * label.size
-    (label.center + offset - mark.center).length() < mark.radius
-  }))
-}
-
-// A fish's eye, its middle, its back, its belly and the root of its tail, whichever way it faces.
-const features = [(-20.0, -4.0), (20.0, -4.0), (0.0, 0.0), (0.0, -16.0), (0.0, 16.0)]
-
-fn can_hide_a_fish(board: Puzzle) -> Bool {
-  board.clues.flat_map(clue => clue.cells()).any(cell => features.any(((x, y)) => {
-    board.clues.any(clue => (center_of(cell) + Point { x, y } - middle_of(clue)).length() < 21.0)
-  }))
+  crowding.fault_in(board)
 }
 
 fn is_finished_by_hints(board: Puzzle) -> Bool {

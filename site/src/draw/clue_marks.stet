@@ -1,32 +1,33 @@
 import browser
 import math { pi }
-import ../rules/clues { Clue, Patch }
+import ../rules/clues { Patch }
 import ../rules/gardens { Fish }
 import ../species { color_of }
-import ./layout { Label, Point, center_of }
+import ./arrangement { Verdict }
+import ./layout { Point, center_of }
 import ./lettering { Lettering }
 import ./shapes { Pen, disc, ink, line, outline, placed }
-import ./spots { labels_of, middle_of, verdict_spot }
+import ./tokens { Token }
 
-pub fn draw_clue(pen: Pen, clue: Clue) {
-  center = middle_of(clue)
-  match clue {
+pub fn draw_clue(pen: Pen, token: Token) {
+  center = token.center
+  match token.clue {
     :border(near, far) => draw_border(pen, center, near, far)
     :dispute(_, first, second) => draw_dispute(pen, center, first, second)
     :garden(patch, _) => draw_size(pen, center, patch.fish)
   }
 
-  for label in labels_of(clue) { Lettering.write(pen, label, ink) }
+  for label in token.labels() { Lettering.write(pen, label, ink) }
 }
 
 // A pulsing halo for the clue that the advice is about.
-pub fn draw_spotlight(pen: Pen, clue: Clue, seconds: F64) {
-  disc(pen, middle_of(clue), 34.0 + 2.0 * (seconds * 4.0).sin(), "rgb(255 255 255 / 0.35)")
+pub fn draw_spotlight(pen: Pen, token: Token, seconds: F64) {
+  disc(pen, token.center, 34.0 + 2.0 * (seconds * 4.0).sin(), "rgb(255 255 255 / 0.35)")
   outline(pen, 2.0, "white")
 }
 
-pub fn draw_verdict(pen: Pen, clue: Clue, is_kept: Bool, labels: [Label]) {
-  badge = verdict_spot(clue, labels)
+pub fn draw_verdict(pen: Pen, verdict: Verdict) {
+  (badge, is_kept) = (verdict.spot, verdict.is_kept)
   disc(pen, badge.center, badge.radius, if is_kept { "#5be58f" } else { "#ff5468" })
   outline(pen, 2.0, ink)
   placed(pen, badge.center, 0.0, () => {

@@ -5,14 +5,11 @@ import ../rules/grid { cell_at }
 import ../rules/reef { Reef }
 import ../rules/survey { Plot, survey }
 import ../species { color_of }
-import ./clue_marks { draw_clue }
-import ./fish { draw_damselfish, hovering }
+import ./arrangement { arrange }
 import ./garden_marks { draw_plot }
-import ./layout { center_of }
-import ./rings { draw_counts }
+import ./scene { draw_arrangement }
 import ./scenery { draw_scenery }
 import ./shapes { Pen }
-import ./spots { covered_cells, labels_of }
 
 const board = grid.cells(7, 3)
 const coral = [cell_at(2, 0), cell_at(2, 1)]
@@ -31,16 +28,10 @@ fn example_reef() -> Reef {
 pub fn draw_example(pen: Pen) {
   reef = example_reef()
   plots = survey(reef, homes)
-  shown = [border, dispute, garden]
   draw_scenery(pen, board, reef, 3)
   for plot in plots { draw_plot(pen, plot, plots) }
-  for home in homes {
-    draw_damselfish(pen, home.fish, hovering(home.fish, center_of(home.cell), 0.0))
-  }
-
-  for clue in shown { draw_clue(pen, clue) }
-  labels = shown.flat_map(labels_of)
-  draw_counts(pen, reef, plots.map(count_on), covered_cells(shown, homes), labels, F64.infinity())
+  plan = arrange([border, dispute, garden], homes, none, plots.map(count_on))
+  draw_arrangement(pen, plan, 0.0, F64.infinity())
 }
 
 fn count_on(plot: Plot) -> Count {

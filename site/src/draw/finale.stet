@@ -4,16 +4,16 @@ import math { pi, tau }
 import random
 import ../raids { Raid, progress, raid_seconds }
 import ../rules/grid { Cell }
-import ../rules/puzzle { Puzzle }
 import ../rules/survey { Plot }
 import ./chase { draw_intruder, draw_owner }
 import ./clue_marks { draw_clue }
 import ./garden_marks { draw_plot }
 import ./layout { Point, center_of, polar }
 import ./shapes { Pen, faded, outline }
+import ./tokens { Token }
 
 // `plans` has each fish's raids, which take turns. `age` is the seconds since the reef was solved.
-pub fn draw_finale(pen: Pen, puzzle: Puzzle, plots: [Plot], plans: [List<Raid>], age: F64) {
+pub fn draw_finale(pen: Pen, tokens: [Token], plots: [Plot], plans: [List<Raid>], age: F64) {
   for plot in plots {
     faded(pen, growth(plot, age), () => draw_plot(pen, plot, plots))
   }
@@ -22,8 +22,8 @@ pub fn draw_finale(pen: Pen, puzzle: Puzzle, plots: [Plot], plans: [List<Raid>],
     if plot.tenure is :owned(_) { draw_algae(pen, plot.cell, growth(plot, age - 0.3), age) }
   }
 
-  for clue in puzzle.clues {
-    faded(pen, 1.0 - progress(age, 0.8, 2.0), () => draw_clue(pen, clue))
+  for token in tokens {
+    faded(pen, 1.0 - progress(age, 0.8, 2.0), () => draw_clue(pen, token))
   }
 
   for fish, planned in plans {

@@ -1,14 +1,14 @@
 // Distance rings. Throughout, `age` is the seconds since they began to spread.
 import browser
-import ../lesson { Count, Lesson }
+import ../lesson { Lesson }
 import ../rules/grid { Cell, touches }
 import ../rules/reef { Reef }
-import ./layout { Label, center_of, polar }
+import ./arrangement { Number }
+import ./layout { center_of, polar }
 import ./lettering { Lettering }
 import ./ripples { crest, ripples, wake }
 import ./scenery { tile_size }
 import ./shapes { Pen, disc, faded, hexagon, ink, outline, trace_hexagon }
-import ./spots { Spot, count_spots }
 
 const steps_a_second = 8.0
 
@@ -79,26 +79,12 @@ fn draw_ring(pen: Pen, reef: Reef, center: Cell, steps: Int, glow: F64) {
   }
 }
 
-// The numbers keep clear of the clues' `labels`, and of the middle of each cell that's `covered`.
-pub fn draw_counts(
-  pen: Pen,
-  reef: Reef,
-  counts: [Count],
-  covered: [Cell],
-  labels: [Label],
-  age: F64,
-) {
-  for cell in reef.water {
-    here = counts.filter(count => count.cell == cell)
-    for index, spot in count_spots(cell, here.size, covered.has(cell), labels) {
-      faded(pen, arrival(here[index].steps, age), () => draw_count(pen, spot, here[index]))
-    }
+pub fn draw_numbers(pen: Pen, numbers: [Number], age: F64) {
+  for number in numbers {
+    faded(pen, arrival(number.count.steps, age), () => {
+      disc(pen, number.spot.center, number.spot.radius, ink)
+      outline(pen, 1.5, number.count.color)
+      Lettering.write(pen, number.label, number.count.color)
+    })
   }
-}
-
-fn draw_count(pen: Pen, spot: Spot, count: Count) {
-  disc(pen, spot.center, spot.radius, ink)
-  outline(pen, 1.5, count.color)
-  size = spot.radius * (if count.steps < 10 { 1.35 } else { 1.15 })
-  Lettering.write(pen, Label { text: "{count.steps}", center: spot.center, size }, count.color)
 }

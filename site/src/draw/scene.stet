@@ -1,28 +1,26 @@
 // Everything that's painted over the scenery, from the bottom layer up.
 import ../lesson { Lesson }
-import ../rules/clues { Clue, Patch }
+import ../rules/clues { Clue }
 import ../rules/gardens { Fish }
 import ../rules/grid { Cell }
 import ../rules/puzzle { Puzzle }
 import ../rules/survey { Plot }
 import ../species { color_of }
+import ./arrangement { Arrangement }
 import ./clue_marks { draw_clue, draw_spotlight, draw_verdict }
-import ./fish { draw_damselfish, hovering }
+import ./fish { Pose, draw_damselfish, hovering }
 import ./garden_marks { draw_plot }
 import ./layout { center_of }
 import ./pencil_marks { draw_crosses, draw_dots }
-import ./rings { draw_counts, draw_rings }
+import ./rings { draw_numbers, draw_rings }
 import ./scenery { tile_size }
 import ./shapes { Pen, outline, trace_hexagon }
-import ./spots { covered_cells, labels_of }
 
 pub data Scene {
   // The homes that each fish has left.
   open: List<List<Cell>>,
-  located: List<Patch>,
+  arrangement: Arrangement,
   plots: List<Plot>,
-  // This is none until the clues can be judged.
-  broken: List<Clue>?,
   lesson: Lesson?,
   // The clue that the advice is about.
   lit: Clue?,
@@ -41,21 +39,21 @@ pub fn draw_scene(pen: Pen, puzzle: Puzzle, scene: Scene, seconds: F64, age: F64
     outline(pen, 3.0, color_of(scene.chosen))
   }
 
-  for home in scene.located {
-    draw_damselfish(pen, home.fish, hovering(home.fish, center_of(home.cell), seconds))
+  plan = scene.arrangement
+  for token in plan.tokens {
+    if token.clue == scene.lit { draw_spotlight(pen, token, seconds) }
   }
 
-  if scene.lit is some(clue) { draw_spotlight(pen, clue, seconds) }
+  draw_arrangement(pen, plan, seconds, age)
+}
 
-  // Clues go on top, so that no fish can hide one.
-  for clue in puzzle.clues { draw_clue(pen, clue) }
-  labels = puzzle.clues.flat_map(labels_of)
-  if scene.broken is some(broken) {
-    for clue in puzzle.clues { draw_verdict(pen, clue, not broken.has(clue), labels) }
+// Clues go over the fish, so that no fin can hide one.
+pub fn draw_arrangement(pen: Pen, plan: Arrangement, seconds: F64, age: F64) {
+  for it in plan.swimmers {
+    draw_damselfish(pen, it.fish, Pose { ..hovering(it.fish, it.center, seconds), size: it.size })
   }
 
-  if scene.lesson is some(lesson) {
-    covered = covered_cells(puzzle.clues, scene.located)
-    draw_counts(pen, puzzle.reef, lesson.counts, covered, labels, age)
-  }
+  for token in plan.tokens { draw_clue(pen, token) }
+  for verdict in plan.verdicts { draw_verdict(pen, verdict) }
+  draw_numbers(pen, plan.numbers, age)
 }

@@ -1,87 +1,64 @@
-// Where a clue's letters go, and where the marks that are painted later go so as not to hide them.
-import math { pi }
-import ../rules/clues { Clue, Patch }
-import ../rules/gardens { Fish }
+// The room that a mark takes up, and how one finds a place among the others in its cell.
 import ../rules/grid { Cell }
-import ../species { initial_of }
-import ./layout { Label, Point, center_of, polar }
+import ./layout { Label, Point, apothem, center_of }
 
-pub data Spot { center: Point, radius: F64 }
+// A disc, or a rounded box. It's all that's within `radius` of a box that reaches `core` each way.
+pub data Spot { center: Point, radius: F64, core: Point = Point {} }
 
-pub fn middle_of(clue: Clue) -> Point {
-  cells = clue.cells()
-  center_of(cells[0]).toward(center_of(cells[cells.size - 1]), 0.5)
+pub fn spot_of(label: Label) -> Spot {
+  core = Point { x: F64(label.text.size), y: 1.0 } * (0.36 * label.size)
+  Spot { center: label.center, radius: 1.0, core }
 }
 
-pub fn labels_of(clue: Clue) -> List<Label> {
-  middle = middle_of(clue)
-  match clue {
-    :border(near, far) => [near, far].map(side => {
-      initial(side.fish, middle + polar((center_of(side.cell) - middle).angle(), 11.5), 14.0)
-    })
-    :dispute(_, first, second) => [
-      initial(first, middle - Point { x: 13.5 }, 14.0),
-      initial(second, middle + Point { x: 13.5 }, 14.0),
-    ]
-    :garden(patch, size) => [
-      initial(patch.fish, middle - Point { y: 11.0 }, 12.0),
-      Label { text: "{size}", center: middle + Point { y: 6.0 }, size: 21.0 },
-    ]
+// How far the two reach into each other.
+fn Spot.overlap(self, other: Spot) -> F64 {
+  across = (@center.x - other.center.x).abs() - @core.x - other.core.x
+  down = (@center.y - other.center.y).abs() - @core.y - other.core.y
+  gap = if min(across, down) > 0.0 {
+    (across * across + down * down).sqrt()
+  } else {
+    max(across, down)
   }
+
+  max(0.0, @radius + other.radius - gap)
 }
 
-fn initial(fish: Fish, center: Point, size: F64) -> Label {
-  Label { text: initial_of(fish), center, size }
+// How far it sticks out of the cell whose center is `middle`.
+fn Spot.spill(self, middle: Point) -> F64 {
+  (x, y) = ((@center.x - middle.x).abs() + @core.x, (@center.y - middle.y).abs() + @core.y)
+  max(0.0, max(x, x * 0.5 + y * 0.866) + @radius - apothem)
 }
 
-// How far the spot and its outline reach into the labels, in all.
-fn Spot.overlap(self, labels: [Label]) -> F64 {
-  labels.sum(label => {
-    gap = Point {
-      x: max(0.0, (@center.x - label.center.x).abs() - 0.36 * label.size * F64(label.text.size)),
-      y: max(0.0, (@center.y - label.center.y).abs() - 0.36 * label.size),
-    }
+// Something that's already there, and how bad it is to reach one unit into it.
+pub data Obstacle { spot: Spot, harm: F64 }
 
-    max(0.0, @radius + 1.0 - gap.length())
-  })
+pub fn Spot.harm(self, obstacles: [Obstacle]) -> F64 {
+  obstacles.sum(obstacle => obstacle.harm * @overlap(obstacle.spot))
 }
 
-// The turns away from a mark's usual direction that are tried, in twelfths of a circle.
-const detours = [0.0, 1.0, -1.0, 2.0, -2.0, 3.0, -3.0, 4.0, -4.0, 5.0, -5.0, 6.0]
+pub data Fit { spot: Spot, cost: F64 }
 
-// A tick or a cross goes to the upper right of its clue, if there's room.
-pub fn verdict_spot(clue: Clue, labels: [Label]) -> Spot {
-  choices = detours.map(turn => Spot {
-    center: middle_of(clue) + polar((turn - 1.5) * pi / 6.0, 28.3),
-    radius: 10.5,
-  })
+// The offsets from a cell's center that are tried.
+const offsets = List
+  .filled_by(21 * 21, at => Point { x: F64(at % 21 - 10), y: F64(10 - at / 21) } * 4.0)
+  .filter(center => Spot { center, radius: 6.0 }.spill(Point {}) == 0.0)
 
-  choices.min_by(spot => spot.overlap(labels)) else panic("there are twelve choices")
+// Moves a mark as little as it takes to stay in its cell and off the obstacles, if it can.
+pub fn settle(wanted: Spot, cell: Cell, obstacles: [Obstacle]) -> Fit {
+  middle = center_of(cell)
+  near = obstacles.filter(it => it.spot.overlap(Spot { center: middle, radius: 75.0 }) > 0.0)
+  var best = Fit { spot: wanted, cost: cost_of(wanted, wanted, middle, near) }
+  for offset in offsets {
+    if best.cost == 0.0 { break }
+    spot = Spot { ..wanted, center: middle + offset }
+    cost = cost_of(spot, wanted, middle, near)
+    if cost < best.cost { best = Fit { spot, cost } }
+  }
+
+  best
 }
 
-// The cells that have something drawn in their middle.
-pub fn covered_cells(shown: [Clue], located: [Patch]) -> List<Cell> {
-  tokens = shown.filter(clue => clue is not :border(_, _))
-  tokens.flat_map(clue => clue.cells()) + located.map(home => home.cell)
-}
-
-// A cell's numbers sit side by side in its middle. If that's covered, they go to its rim, at the
-// bottom if there's room.
-pub fn count_spots(cell: Cell, how_many: Size, is_covered: Bool, labels: [Label]) -> List<Spot> {
-  if not is_covered { return row_of(how_many, center_of(cell), 0.0) }
-  choices = detours.map(turn => {
-    slope = turn * pi / 6.0
-    row_of(how_many, center_of(cell) + polar(slope + pi / 2.0, 31.0), slope)
-  })
-
-  choices.min_by(row => row.sum(spot => spot.overlap(labels)))
-    else panic("there are twelve choices")
-}
-
-fn row_of(how_many: Size, middle: Point, slope: F64) -> List<Spot> {
-  radius = if how_many == 1 { 14.0 } else { 11.0 }
-  List.filled_by(how_many, index => Spot {
-    center: middle + polar(slope, F64(2 * index + 1 - how_many) * radius),
-    radius,
-  })
+fn cost_of(spot: Spot, wanted: Spot, middle: Point, obstacles: [Obstacle]) -> F64 {
+  moved = spot.center - wanted.center
+  0.2 * (moved.x.abs() + moved.y.abs()) + 8.0 * spot.spill(middle) + spot.harm(obstacles)
 }

@@ -1,0 +1,72 @@
+// Crowds each cell that has a clue, and checks that everything in it can still be made out. It
+// samples points, and shares none of the arrangement's own geometry.
+import /site/src/draw/arrangement { Arrangement, Swimmer, arrange }
+import /site/src/draw/layout { Label, Point, cell_under }
+import /site/src/draw/spots { Spot }
+import /site/src/lesson { Count }
+import /site/src/rules/clues { Patch }
+import /site/src/rules/grid { Cell }
+import /site/src/rules/puzzle { Puzzle }
+
+// The player can put a fish in any cell, and it can get one number or two.
+pub fn fault_in(board: Puzzle) -> Literal? {
+  for cell in Set.of(board.clues.flat_map(clue => clue.cells())) {
+    for fish_count in [0, 1] {
+      for how_many in [1, 2] {
+        located = List.filled(fish_count, Patch { fish: 0, cell })
+        counts = List.filled(how_many, Count { cell, steps: 10, color: "white" })
+        if fault_at(cell, arrange(board.clues, located, some([]), counts)) is some(fault) {
+          return fault
+        }
+      }
+    }
+  }
+
+  none
+}
+
+fn fault_at(cell: Cell, plan: Arrangement) -> Literal? {
+  // These are in the order that they're painted.
+  var layers = plan.tokens.map(token => (token.body(), token.labels()))
+  for verdict in plan.verdicts { layers.push(([verdict.spot], [])) }
+  for fish in plan.swimmers {
+    if cell_under(:maze, fish.center) != cell { return "a fish is out of its cell" }
+    if layers.any(((spots, _)) => covers(spots, features_of(fish))) {
+      return "a clue can hide a fish"
+    }
+  }
+
+  for number in plan.numbers {
+    if cell_under(:maze, number.label.center) != cell { return "a number is out of its cell" }
+    layers.push(([number.spot], [number.label]))
+  }
+
+  var inked = List<Point>()
+  for (spots, labels) in layers {
+    if covers(spots, inked) { return "a letter or a number can be hidden" }
+    inked += labels.flat_map(points_of)
+  }
+
+  none
+}
+
+// Its eye and the root of its tail, whichever way it faces, and its middle, back and belly.
+fn features_of(fish: Swimmer) -> List<Point> {
+  features = [(-20.0, -4.0), (20.0, -4.0), (0.0, 0.0), (0.0, -16.0), (0.0, 16.0)]
+  features.map(((x, y)) => fish.center + Point { x, y } * fish.size)
+}
+
+fn points_of(label: Label) -> List<Point> {
+  shares = [-0.3, 0.0, 0.3]
+  shares.flat_map(across => shares.map(down => {
+    label.center + Point { x: across * F64(label.text.size), y: down } * label.size
+  }))
+}
+
+fn covers(spots: [Spot], points: [Point]) -> Bool {
+  spots.any(spot => points.any(point => {
+    (low, high) = (spot.center - spot.core, spot.center + spot.core)
+    gap = point - Point { x: point.x.clamp(low.x, high.x), y: point.y.clamp(low.y, high.y) }
+    gap.x * gap.x + gap.y * gap.y < spot.radius * spot.radius
+  }))
+}
