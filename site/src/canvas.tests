@@ -1,7 +1,7 @@
 // Reads the reef's canvas back at every depth, and compares it with the proved rules.
 import json
 import test_tabs { BrowserTab, TestColor, css, open_blank_tab, wait }
-import ./diver { advice, headline, lemon, sapphire, select }
+import ./diver { advice, cards, headline, lemon, sapphire, select }
 import ./draw/arrangement { arrange }
 import ./draw/layout { Camera, Label, Point, cell_under, center_of, polar }
 import ./draw/lettering { Lettering }
@@ -42,11 +42,12 @@ const paints = [
 data Screen { tab: BrowserTab, dive: Dive, board: Puzzle, camera: Camera }
 
 // With reduced motion, one frame shows the rings fully spread.
-fn open_reef(code: Str) -> Screen {
+fn open_reef(code: Str, on_phone: Bool = false) -> Screen {
   dive = Dive.from_code(code) else panic("there's no such reef")
   tab = open_blank_tab()
   tab.set_reduced_motion(true)
   tab.set_frame_rate(4)
+  if on_phone { tab.resize(375, 700, pixel_ratio: 3.0) }
   tab.visit("/?reef={code}")
   box = tab.bounding_box(css("#reef"))
   camera = Camera.fitting(dive.depth, Point { x: box.width, y: box.height })
@@ -230,6 +231,34 @@ test "measuring writes its steps on every cell of water" {
   expect reef.steps(at("I10"), at("A1")) > 10
   expect screen.numbers(next_writing())
     == reef.water.map(cell => numbered(cell, "{reef.steps(cell, at("A1"))}", "#c9fbf1")).sorted()
+}
+
+// What the next frame writes in type of at least 9 pixels, each after the name of its cell.
+fn Screen.legible(self) -> List<Text> {
+  found = next_writing().filter(it => it.label.size * @camera.scale >= 9.0).map(it => {
+    cell = cell_under(@dive.depth, it.label.center) else panic("a label is off the reef")
+    "{grid.name_of(cell)}={it.label.text}"
+  })
+
+  found.sorted()
+}
+
+test "a maze can be read and penciled on a phone" {
+  set_time_limit(120s)
+  screen = open_reef("maze-77", on_phone: true)
+  (tab, reef) = (screen.tab, screen.board.reef)
+  letters = screen.legible()
+  expect ["B10=S", "B10=H", "G10=G", "G10=5"].all(label => letters.has(label))
+  tab.click("Measure")
+  screen.click(at("C7"))
+  steps = reef.water.map(cell => "{grid.name_of(cell)}={reef.steps(cell, at("C7"))}")
+  expect screen.legible() == (letters + steps).sorted()
+  tab.click("Pencil")
+  ends = cells("A1 A3").map(cell => screen.camera.to_pixels(center_of(cell)))
+  tab.finger_down(css("#reef"), ends[0].x, ends[0].y)
+  tab.finger_move(css("#reef"), ends[1].x, ends[1].y)
+  tab.finger_up()
+  expect cards(tab)[0] == "62 homes left" and not tab.overflows_horizontally(css("html"))
 }
 
 // A pale, see-through aqua, which is no fish's color.
