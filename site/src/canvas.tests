@@ -261,6 +261,27 @@ test "a maze can be read and penciled on a phone" {
   expect cards(tab)[0] == "62 homes left" and not tab.overflows_horizontally(css("html"))
 }
 
+test "on a phone, all that's written at any depth is at least 9 pixels, and on its own paint" {
+  set_time_limit(120s)
+  screen = open_reef(each("pool-36", "lagoon-9999", "channels-9999", "maze-9999"), on_phone: true)
+  for _ in 0..8 {
+    if screen.tab.is_visible("Hint") { screen.tab.click("Hint") }
+    writing = next_writing()
+    expect writing.count(it => it.color == ink) == 2 * screen.board.clues.size
+    expect writing.all(it => it.label.size * screen.camera.scale >= 9.0)
+  }
+
+  for it in next_writing() {
+    paper = screen.paint_at(it.label.center)
+    if initials.find(it.label.text) is some(fish) { expect paper == paints[fish] }
+    expect if it.color == ink {
+      paints.has(paper)
+    } else {
+      paper == TestColor { r: 8, g: 34, b: 47, a: 255 }
+    }
+  }
+}
+
 // A pale, see-through aqua, which is no fish's color.
 fn is_ripple(paint: TestColor) -> Bool {
   paint.b >= paint.g > max(140, paint.r + 30) and 100 < paint.a < 255
