@@ -208,13 +208,13 @@ test "fish and the clues in their cells are all painted clear of each other" {
   screen.place_all(homes)
   inked = next_writing().map(it => it.label)
   expect inked.map(it => "{it.text} {names([cell_under(:pool, it.center) else 0])}").join(", ")
-    == "L B6, S A6, L E5, 11 E5, L B6, S B5, L F3, S F3"
+    == "L B6, S A6, L B6, S B5, L E5, 11 E5, L F3, S F3"
   for label in inked {
     expect screen.paint_at(label.center) == if label.text == "S" { sapphire } else { lemon }
   }
 
   located = List.filled_by(2, fish => Patch { fish, cell: homes[fish] })
-  for it in arrange(screen.board.clues, located, none, []).swimmers {
+  for it in arrange(screen.board.clues, located, none, [], :fine).swimmers {
     expect cell_under(:pool, it.center) == homes[it.fish]
     for x in [-9.0, 0.0, 9.0] {
       expect screen.paint_at(it.center + Point { x, y: -3.0 } * it.size) == paints[it.fish]
@@ -414,9 +414,10 @@ test "five misplaced fish each get their garden, and each clue gets its verdict"
   }
 
   located = List.filled_by(5, fish => Patch { fish, cell: homes[fish] })
-  verdicts = arrange(screen.board.clues, located, some([]), []).verdicts
-  for index, clue in screen.board.clues {
-    spot = verdicts[index].spot
+  plan = arrange(screen.board.clues, located, some([]), [], :fine)
+  for clue in screen.board.clues {
+    spot =
+      plan.verdicts[plan.tokens.find_where(it => it.clue == clue) else panic("it's drawn")].spot
     expect (spot.center - middle(clue)).length() < 29.0
     badge = screen.paint_at(spot.center + Point { y: -7.0 })
     expect badge == if clue.holds(reef, homes) { kept } else { broken }

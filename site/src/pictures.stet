@@ -4,6 +4,7 @@ import ./draw/clue_marks { draw_clue }
 import ./draw/example { draw_example }
 import ./draw/fish { Pose, draw_damselfish }
 import ./draw/layout { Point }
+import ./draw/print { Print }
 import ./draw/tokens { Token }
 import ./rules/clues { Clue }
 import ./rules/gardens { Fish }
@@ -53,14 +54,14 @@ fn paint(canvas: HTMLCanvasElement, subject: Subject) {
     :fish(fish) => draw_damselfish(pen, fish, Pose { at: Point { x: 86.0, y: 60.0 }, size: 2.1 })
     :clue(clue) => {
       pen.scale(2, 2)
-      token = Token.of(clue)
+      token = Token.of(clue, :fine)
       pen.translate(32.0 - token.center.x, 32.0 - token.center.y)
       draw_clue(pen, token)
     }
     :example => {
       pen.scale(2, 2)
       pen.translate(25, 25)
-      draw_example(pen)
+      draw_example(pen, Print.at_scale(2.0 * F64(canvas.client_width) / F64(canvas.width)))
     }
   }
 }

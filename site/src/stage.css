@@ -3,5 +3,6 @@ canvas { position: absolute; inset: 0; width: 100%; height: 100%; border-radius:
 #reef { cursor: pointer; touch-action: pinch-zoom; user-select: none; -webkit-tap-highlight-color: transparent }
 
 @media (max-width: 860px) {
-  .stage { aspect-ratio: 1.36; width: 100%; max-height: 85dvh }
+  /* It reaches over the page's padding, since its type needs every pixel. */
+  .stage { aspect-ratio: 1.36; width: calc(100% + 0.8rem); margin-inline: -0.4rem; max-height: 85dvh }
 }

@@ -3,6 +3,7 @@ import browser
 import ./draw/arrangement { arrange }
 import ./draw/finale { draw_finale }
 import ./draw/layout { Camera, Point }
+import ./draw/print { Print }
 import ./draw/scene { Scene, draw_scene }
 import ./draw/scenery { draw_scenery }
 import ./draw/shapes { Pen, clear }
@@ -14,11 +15,15 @@ import ./raids { raids_on }
 import ./rules/depths { Dive }
 import ./rules/grid
 
+// It follows the size of the reef on the screen.
+var print = Print.fine
+
 live arranged = arrange(
   game.puzzle.clues,
   game.located,
   if game.is_judged { game.broken } else { none },
   game.overlay?.counts else [],
+  @print,
 )
 
 live picture = Scene {
@@ -91,6 +96,7 @@ fn animate(canvas: HTMLCanvasElement) {
     seconds = await Window.next_frame() / 1000.0
     start = @began_at else seconds
     @began_at = start
+    @print = Print.at_scale(Camera.fitting(game.dive.depth, css_size(canvas)).scale)
     wipe(pen)
     if prefers_stillness() {
       draw_frame(pen, still_seconds, still_seconds)
@@ -110,9 +116,11 @@ fn draw_frame(pen: Pen, seconds: F64, age: F64) {
   }
 }
 
-fn pixel_size(canvas: HTMLCanvasElement) -> Point {
-  Point { x: F64(canvas.client_width), y: F64(canvas.client_height) } * window.device_pixel_ratio
+fn css_size(canvas: HTMLCanvasElement) -> Point {
+  Point { x: F64(canvas.client_width), y: F64(canvas.client_height) }
 }
+
+fn pixel_size(canvas: HTMLCanvasElement) -> Point { css_size(canvas) * window.device_pixel_ratio }
 
 // Clears the canvas, matches it to the screen's pixels, and sets the pen to the picture's units.
 fn wipe(pen: Pen) {

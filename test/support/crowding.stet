@@ -2,22 +2,28 @@
 // samples points, and shares none of the arrangement's own geometry.
 import /site/src/draw/arrangement { Arrangement, Swimmer, arrange }
 import /site/src/draw/layout { Label, Point, cell_under }
+import /site/src/draw/print { Print }
 import /site/src/draw/spots { Spot }
 import /site/src/lesson { Count }
 import /site/src/rules/clues { Patch }
 import /site/src/rules/grid { Cell }
 import /site/src/rules/puzzle { Puzzle }
 
-// The player can put a fish in any cell, and it can get one number or two.
+// The player can put a fish in any cell, and it can get one number or two. That's tried on each
+// clue's cell alone, and then on all of the water at once.
 pub fn fault_in(board: Puzzle) -> Literal? {
-  for cell in Set.of(board.clues.flat_map(clue => clue.cells())) {
-    for fish_count in [0, 1] {
-      for how_many in [1, 2] {
-        located = List.filled(fish_count, Patch { fish: 0, cell })
-        counts = List.filled(how_many, Count { cell, steps: 10, color: "white" })
-        if fault_at(cell, arrange(board.clues, located, some([]), counts)) is some(fault) {
-          return fault
-        }
+  var groups = List<List<Cell>>()
+  for cell in Set.of(board.clues.flat_map(clue => clue.cells())) { groups.push([cell]) }
+  for group in groups + [board.reef.water] {
+    for (fish_count, how_many) in [(0, 1), (0, 2), (1, 1), (1, 2)] {
+      located = group
+        .filter(cell => groups.has([cell]))
+        .flat_map(cell => List.filled(fish_count, Patch { fish: 0, cell }))
+      counts =
+        group.flat_map(cell => List.filled(how_many, Count { cell, steps: 10, color: "white" }))
+      for print in Print.all {
+        plan = arrange(board.clues, located, some([]), counts, print)
+        if fault_of(plan, located) is some(fault) { return fault }
       }
     }
   }
@@ -25,20 +31,23 @@ pub fn fault_in(board: Puzzle) -> Literal? {
   none
 }
 
-fn fault_at(cell: Cell, plan: Arrangement) -> Literal? {
+fn fault_of(plan: Arrangement, located: [Patch]) -> Literal? {
   // These are in the order that they're painted.
   var layers = plan.tokens.map(token => (token.body(), token.labels()))
   for verdict in plan.verdicts { layers.push(([verdict.spot], [])) }
-  for fish in plan.swimmers {
-    if cell_under(:maze, fish.center) != cell { return "a fish is out of its cell" }
+  for at, fish in plan.swimmers {
+    if cell_under(:maze, fish.center) != located[at].cell { return "a fish is out of its cell" }
     if layers.any(((spots, _)) => covers(spots, features_of(fish))) {
       return "a clue can hide a fish"
     }
   }
 
   for number in plan.numbers {
-    if cell_under(:maze, number.label.center) != cell { return "a number is out of its cell" }
-    layers.push(([number.spot], [number.label]))
+    if cell_under(:maze, number.spot.center) != number.count.cell {
+      return "a number is out of its cell"
+    }
+
+    layers.push(([number.spot], [number.label()]))
   }
 
   var inked = List<Point>()

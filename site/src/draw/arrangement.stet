@@ -6,15 +6,16 @@ import ../rules/clues { Clue, Patch }
 import ../rules/gardens { Fish }
 import ../rules/grid { Cell }
 import ./layout { Label, Point, center_of, polar }
+import ./print { Print }
 import ./spots { Obstacle, Spot, settle, spot_of }
 import ./tokens { Token }
 
 pub data Swimmer { fish: Fish, center: Point, size: F64 }
 pub data Verdict { spot: Spot, is_kept: Bool }
-pub data Number { count: Count, spot: Spot, label: Label }
+pub data Number { count: Count, spot: Spot, type_size: F64 }
 
 pub type Arrangement {
-  // There's one for each clue, in order, and the same goes for any verdicts.
+  // Borders come first, so that a size is painted over their tabs. Any verdicts are in this order.
   pub readonly tokens: List<Token>,
   pub readonly swimmers: List<Swimmer> = [],
   pub readonly verdicts: List<Verdict> = [],
@@ -31,12 +32,14 @@ pub fn arrange(
   located: [Patch],
   broken: List<Clue>?,
   counts: [Count],
+  print: Print,
 ) -> Arrangement {
-  var plan = Arrangement { tokens: clues.map(Token.of) }
+  layered = clues.sorted_by(clue => clue is not :border(_, _))
+  var plan = Arrangement { tokens: layered.map(clue => Token.of(clue, print)) }
   plan.move_tokens(located.map(home => home.cell))
   for home in located { plan.add_fish(home) }
   if broken is some(wrong) { plan.add_verdicts(wrong) }
-  plan.add_numbers(counts)
+  plan.add_numbers(counts, print)
   plan
 }
 
@@ -90,7 +93,7 @@ fn Arrangement.add_verdicts(edit self, broken: [Clue]) {
     others = @tokens.filter(other => other.clue != token.clue)
     obstacles = writing(token.labels()) + others.flat_map(taken_by) + @taken_by_fish()
     choices = detours.map(turn => Spot {
-      center: token.center + polar((turn - 1.5) * pi / 6.0, 28.3),
+      center: token.center + polar((turn - 1.5) * pi / 6.0, token.print.between(28.3, 37.0)),
       radius: 10.5,
     })
 
@@ -99,19 +102,42 @@ fn Arrangement.add_verdicts(edit self, broken: [Clue]) {
   })
 }
 
-// A cell's numbers sit side by side in its middle, if there's room.
-fn Arrangement.add_numbers(edit self, counts: [Count]) {
-  var obstacles =
-    @tokens.flat_map(taken_by) + @taken_by_fish() + shapes(@verdicts.map(it => it.spot))
-  for at, count in counts {
-    how_many = counts.count(other => other.cell == count.cell)
-    index = counts[..at].count(other => other.cell == count.cell)
-    radius = if how_many == 1 { 14.0 } else { 11.0 }
-    center = center_of(count.cell) + Point { x: F64(2 * index + 1 - how_many) * radius }
-    spot = settle(Spot { center, radius }, count.cell, obstacles).spot
-    size = radius * (if count.steps < 10 { 1.35 } else { 1.15 })
-    label = Label { text: "{count.steps}", center: spot.center, size }
-    obstacles += shapes([spot]) + writing([label])
-    @numbers.push(Number { count, spot, label })
+fn Arrangement.add_numbers(edit self, counts: [Count], print: Print) {
+  fixed = @tokens.flat_map(taken_by) + @taken_by_fish() + shapes(@verdicts.map(it => it.spot))
+  wanted = List.filled_by(counts.size, at => centered_number(counts, at, print))
+  for number in wanted { @numbers.push(number.settled(fixed, @numbers)) }
+
+  // An early number may have taken the room that a later one needed, so each gets a second turn.
+  for at, number in wanted {
+    if @numbers[at] == number { continue }
+    @numbers.remove(at)
+    @numbers.insert(at, number.settled(fixed, @numbers))
   }
+}
+
+// A cell's numbers sit side by side in its middle, if there's room.
+fn centered_number(counts: [Count], at: Int, print: Print) -> Number {
+  count = counts[at]
+  how_many = counts.count(other => other.cell == count.cell)
+  index = counts[..at].count(other => other.cell == count.cell)
+  fine_radius = if how_many == 1 { 14.0 } else { 11.0 }
+  (stretch, share) = if count.steps < 10 { (0.0, 1.35) } else { (5.0, 1.15) }
+  (radius, core) = (print.between(fine_radius, 13.5), Point { x: print.between(0.0, stretch) })
+  center = center_of(count.cell) + Point { x: F64(2 * index + 1 - how_many) * (radius + core.x) }
+  Number {
+    count,
+    spot: Spot { center, radius, core },
+    type_size: print.type_size(fine_radius * share),
+  }
+}
+
+fn Number.settled(self, fixed: [Obstacle], others: [Number]) -> Number {
+  near =
+    others.filter(it => it.count.cell == @count.cell or grid.touches(it.count.cell, @count.cell))
+  obstacles = shapes(near.map(it => it.spot)) + writing(near.map(it => it.label())) + fixed
+  Number { ..self, spot: settle(@spot, @count.cell, obstacles).spot }
+}
+
+pub fn Number.label(self) -> Label {
+  Label { text: "{@count.steps}", center: @spot.center, size: @type_size }
 }

@@ -1,20 +1,19 @@
 import browser
 import math { pi }
-import ../rules/clues { Patch }
 import ../rules/gardens { Fish }
 import ../species { color_of }
 import ./arrangement { Verdict }
-import ./layout { Point, center_of }
+import ./layout { Point }
 import ./lettering { Lettering }
-import ./shapes { Pen, disc, ink, line, outline, placed }
+import ./shapes { Pen, disc, ink, line, outline, placed, trace_spot }
+import ./spots { Spot }
 import ./tokens { Token }
 
 pub fn draw_clue(pen: Pen, token: Token) {
-  center = token.center
   match token.clue {
-    :border(near, far) => draw_border(pen, center, near, far)
-    :dispute(_, first, second) => draw_dispute(pen, center, first, second)
-    :garden(patch, _) => draw_size(pen, center, patch.fish)
+    :border(near, far) => draw_border(pen, token, [near.fish, far.fish])
+    :dispute(_, first, second) => draw_dispute(pen, token.body()[0], first, second)
+    :garden(patch, _) => draw_size(pen, token.body()[0], patch.fish)
   }
 
   for label in token.labels() { Lettering.write(pen, label, ink) }
@@ -22,7 +21,8 @@ pub fn draw_clue(pen: Pen, token: Token) {
 
 // A pulsing halo for the clue that the advice is about.
 pub fn draw_spotlight(pen: Pen, token: Token, seconds: F64) {
-  disc(pen, token.center, 34.0 + 2.0 * (seconds * 4.0).sin(), "rgb(255 255 255 / 0.35)")
+  size = token.print.between(34.0, 40.0) + 2.0 * (seconds * 4.0).sin()
+  disc(pen, token.center, size, "rgb(255 255 255 / 0.35)")
   outline(pen, 2.0, "white")
 }
 
@@ -37,26 +37,31 @@ pub fn draw_verdict(pen: Pen, verdict: Verdict) {
 }
 
 // A fence along the edge, with a lettered tab in each owner's cell.
-fn draw_border(pen: Pen, center: Point, near: Patch, far: Patch) {
-  for side in [near, far] {
-    inward = (center_of(side.cell) - center).angle()
-    placed(pen, center, inward, () => {
+fn draw_border(pen: Pen, token: Token, owners: [Fish]) {
+  for side, tab in token.body() {
+    inward = tab.center - token.center
+    placed(pen, token.center, inward.angle(), () => {
       pen.begin_path()
       pen.arc(0, -21, 8, -pi / 2.0, 0)
-      pen.arc(11, 0, 12, -pi / 2.0, pi / 2.0)
+      pen.arc(inward.length(), 0, tab.radius, -pi / 2.0, pi / 2.0)
       pen.arc(0, 21, 8, 0, pi / 2.0)
       pen.close_path()
-      fill_token(pen, side.fish)
+      fill_token(pen, owners[side])
     })
   }
 }
 
 // A disc that's split between the two fish, with an equals sign across the join.
-fn draw_dispute(pen: Pen, center: Point, first: Fish, second: Fish) {
+fn draw_dispute(pen: Pen, body: Spot, first: Fish, second: Fish) {
+  center = body.center
   for (fish, side) in [(first, pi), (second, 0.0)] {
-    pen.begin_path()
-    pen.arc(center.x, center.y, 23, side - pi / 2.0, side + pi / 2.0)
-    fill_token(pen, fish)
+    placed(pen, center, side, () => {
+      pen.begin_path()
+      pen.move_to(0, -body.radius)
+      pen.arc(body.core.x, 0, body.radius, -pi / 2.0, pi / 2.0)
+      pen.line_to(0, body.radius)
+      fill_token(pen, fish)
+    })
   }
 
   disc(pen, center, 7.0, ink)
@@ -65,9 +70,8 @@ fn draw_dispute(pen: Pen, center: Point, first: Fish, second: Fish) {
   }
 }
 
-fn draw_size(pen: Pen, center: Point, fish: Fish) {
-  pen.begin_path()
-  pen.round_rect(center.x - 20.0, center.y - 21.0, 40, 42, 9)
+fn draw_size(pen: Pen, body: Spot, fish: Fish) {
+  trace_spot(pen, body)
   fill_token(pen, fish)
 }
 

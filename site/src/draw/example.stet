@@ -7,6 +7,7 @@ import ../rules/survey { Plot, survey }
 import ../species { color_of }
 import ./arrangement { arrange }
 import ./garden_marks { draw_plot }
+import ./print { Print }
 import ./scene { draw_arrangement }
 import ./scenery { draw_scenery }
 import ./shapes { Pen }
@@ -25,12 +26,12 @@ fn example_reef() -> Reef {
   Reef.of(board.filter(cell => not coral.has(cell))) else panic("its water is all joined")
 }
 
-pub fn draw_example(pen: Pen) {
+pub fn draw_example(pen: Pen, print: Print) {
   reef = example_reef()
   plots = survey(reef, homes)
   draw_scenery(pen, board, reef, 3)
   for plot in plots { draw_plot(pen, plot, plots) }
-  plan = arrange([border, dispute, garden], homes, none, plots.map(count_on))
+  plan = arrange([border, dispute, garden], homes, none, plots.map(count_on), print)
   draw_arrangement(pen, plan, 0.0, F64.infinity())
 }
 

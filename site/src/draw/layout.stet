@@ -17,6 +17,9 @@ pub fn Point.toward(self, other: Point, share: F64) -> Point { self + (other - s
 // A letter or a number. `size` is its font's.
 pub data Label { text: Text, center: Point, size: F64 }
 
+// A wide font is squeezed to this, so that two digits fit the room that's left for them.
+pub const widest_label = 30.0
+
 pub fn polar(angle: F64, length: F64) -> Point {
   Point { x: angle.cos() * length, y: angle.sin() * length }
 }

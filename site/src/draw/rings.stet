@@ -8,7 +8,7 @@ import ./layout { center_of, polar }
 import ./lettering { Lettering }
 import ./ripples { crest, ripples, wake }
 import ./scenery { tile_size }
-import ./shapes { Pen, disc, faded, hexagon, ink, outline, trace_hexagon }
+import ./shapes { Pen, faded, hexagon, ink, outline, trace_hexagon, trace_spot }
 
 const steps_a_second = 8.0
 
@@ -82,9 +82,11 @@ fn draw_ring(pen: Pen, reef: Reef, center: Cell, steps: Int, glow: F64) {
 pub fn draw_numbers(pen: Pen, numbers: [Number], age: F64) {
   for number in numbers {
     faded(pen, arrival(number.count.steps, age), () => {
-      disc(pen, number.spot.center, number.spot.radius, ink)
+      trace_spot(pen, number.spot)
+      pen.fill_style = ink
+      pen.fill()
       outline(pen, 1.5, number.count.color)
-      Lettering.write(pen, number.label, number.count.color)
+      Lettering.write(pen, number.label(), number.count.color)
     })
   }
 }

@@ -2,6 +2,7 @@
 import browser
 import math { tau }
 import ./layout { Point, corner_angle, polar }
+import ./spots { Spot }
 
 pub type Pen = CanvasRenderingContext2D
 
@@ -46,6 +47,12 @@ pub fn hexagon(pen: Pen, center: Point, size: F64, color: Str) {
   trace_hexagon(pen, center, size)
   pen.fill_style = color
   pen.fill()
+}
+
+pub fn trace_spot(pen: Pen, spot: Spot) {
+  (x, y) = (spot.core.x + spot.radius, spot.core.y + spot.radius)
+  pen.begin_path()
+  pen.round_rect(spot.center.x - x, spot.center.y - y, 2.0 * x, 2.0 * y, spot.radius)
 }
 
 // Paints with the origin moved to `center`, and the x axis turned to `angle`.

@@ -1,12 +1,13 @@
 // The room that a mark takes up, and how one finds a place among the others in its cell.
 import ../rules/grid { Cell }
-import ./layout { Label, Point, apothem, center_of }
+import ./layout { Label, Point, apothem, center_of, widest_label }
 
 // A disc, or a rounded box. It's all that's within `radius` of a box that reaches `core` each way.
 pub data Spot { center: Point, radius: F64, core: Point = Point {} }
 
 pub fn spot_of(label: Label) -> Spot {
-  core = Point { x: F64(label.text.size), y: 1.0 } * (0.36 * label.size)
+  reach = 0.36 * label.size
+  core = Point { x: min(F64(label.text.size) * reach, widest_label / 2.0), y: reach }
   Spot { center: label.center, radius: 1.0, core }
 }
 
@@ -47,18 +48,21 @@ const offsets = List
 pub fn settle(wanted: Spot, cell: Cell, obstacles: [Obstacle]) -> Fit {
   middle = center_of(cell)
   near = obstacles.filter(it => it.spot.overlap(Spot { center: middle, radius: 75.0 }) > 0.0)
-  var best = Fit { spot: wanted, cost: cost_of(wanted, wanted, middle, near) }
+  var best = Fit { spot: wanted, cost: wanted.straying(wanted, middle) + wanted.harm(near) }
   for offset in offsets {
     if best.cost == 0.0 { break }
     spot = Spot { ..wanted, center: middle + offset }
-    cost = cost_of(spot, wanted, middle, near)
+    straying = spot.straying(wanted, middle)
+    if straying >= best.cost { continue }
+    cost = straying + spot.harm(near)
     if cost < best.cost { best = Fit { spot, cost } }
   }
 
   best
 }
 
-fn cost_of(spot: Spot, wanted: Spot, middle: Point, obstacles: [Obstacle]) -> F64 {
-  moved = spot.center - wanted.center
-  0.2 * (moved.x.abs() + moved.y.abs()) + 8.0 * spot.spill(middle) + spot.harm(obstacles)
+// The cost of being away from where it's wanted, and of sticking out of its cell.
+fn Spot.straying(self, wanted: Spot, middle: Point) -> F64 {
+  moved = @center - wanted.center
+  0.2 * (moved.x.abs() + moved.y.abs()) + 8.0 * @spill(middle)
 }

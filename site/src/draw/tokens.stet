@@ -4,46 +4,57 @@ import ../rules/gardens { Fish }
 import ../rules/grid { Cell }
 import ../species { initial_of }
 import ./layout { Label, Point, center_of, polar }
+import ./print { Print }
 import ./spots { Spot }
 
 // A clue as it's drawn.
-pub data Token { clue: Clue, center: Point }
+pub data Token { clue: Clue, center: Point, print: Print }
 
 // It's in the middle of its cell or its edge.
-pub fn Token.of(clue: Clue) -> Token {
+pub fn Token.of(clue: Clue, print: Print) -> Token {
   cells = clue.cells()
-  Token { clue, center: center_of(cells[0]).toward(center_of(cells[cells.size - 1]), 0.5) }
+  Token { clue, center: center_of(cells[0]).toward(center_of(cells[cells.size - 1]), 0.5), print }
 }
 
-// This leaves out the ends of a border's fence.
+// For a border, it's the two tabs without the ends of the fence.
 pub fn Token.body(self) -> List<Spot> {
   match @clue {
-    :border(near, far) =>
-      [near, far].map(side => Spot { center: @toward(side.cell, 11.0), radius: 12.0 })
-    :dispute(_, _, _) => [Spot { center: @center, radius: 23.0 }]
-    :garden(_, _) => [Spot { center: @center, radius: 9.0, core: Point { x: 11.0, y: 12.0 } }]
+    :border(near, far) => [near, far].map(side => Spot {
+      center: @toward(side.cell, @print.between(11.0, 13.0)),
+      radius: @print.between(12.0, 15.0),
+    })
+    :dispute(_, _, _) => [@rounded(@print.between(23.0, 20.0), @print.between(0.0, 11.0), 0.0)]
+    :garden(_, _) => [@rounded(9.0, @print.between(11.0, 9.5), @print.between(12.0, 16.0))]
   }
 }
 
 pub fn Token.labels(self) -> List<Label> {
   match @clue {
-    :border(near, far) =>
-      [near, far].map(side => initial(side.fish, @toward(side.cell, 11.5), 14.0))
-    :dispute(_, first, second) => [
-      initial(first, @center - Point { x: 13.5 }, 14.0),
-      initial(second, @center + Point { x: 13.5 }, 14.0),
-    ]
-    :garden(patch, size) => [
-      initial(patch.fish, @center - Point { y: 11.0 }, 12.0),
-      Label { text: "{size}", center: @center + Point { y: 6.0 }, size: 21.0 },
-    ]
+    :border(near, far) => [near, far].map(side => {
+      @initial(side.fish, @toward(side.cell, @print.between(11.5, 13.5)), 14.0)
+    })
+    :dispute(_, first, second) => {
+      aside = Point { x: @print.between(13.5, 17.5) }
+      [@initial(first, @center - aside, 14.0), @initial(second, @center + aside, 14.0)]
+    }
+    :garden(patch, size) => {
+      center = @center + Point { y: @print.between(6.0, 11.5) }
+      [
+        @initial(patch.fish, @center - Point { y: 11.0 }, 12.0),
+        Label { text: "{size}", center, size: @print.type_size(21.0) },
+      ]
+    }
   }
+}
+
+fn Token.rounded(self, radius: F64, x: F64, y: F64) -> Spot {
+  Spot { center: @center, radius, core: Point { x, y } }
 }
 
 fn Token.toward(self, cell: Cell, length: F64) -> Point {
   @center + polar((center_of(cell) - @center).angle(), length)
 }
 
-fn initial(fish: Fish, center: Point, size: F64) -> Label {
-  Label { text: initial_of(fish), center, size }
+fn Token.initial(self, fish: Fish, center: Point, fine_size: F64) -> Label {
+  Label { text: initial_of(fish), center, size: @print.type_size(fine_size) }
 }
