@@ -92,7 +92,6 @@ proof fn no_rival_lives_beside(puzzle: Puzzle, fish: Fish, owned: Cell, beside: 
   require puzzle.reef.water.has(owned) and grid.touches(owned, beside)
   claim every rival, home in puzzle.answer { rival == fish or home != beside }
 
-  prove grid.touches(beside, owned)
   prove if puzzle.answer.has(beside) { puzzle.reef.steps(beside, owned) <= 1 }
   prove owned == puzzle.answer[fish] or puzzle.reef.steps(puzzle.answer[fish], owned) >= 1
 }
