@@ -463,3 +463,67 @@ test "on a finished maze, each of the five owners leaves home for a chase, and c
 
   for states in seen { expect states.starts_with("home away home") }
 }
+
+fn Screen.measure(self, name: Str) {
+  @tab.click("Measure")
+  @click(at(name))
+}
+
+fn Screen.steps_to(self, name: Str, color: Str) -> List<Text> {
+  reef = @board.reef
+  reef.water.map(cell => numbered(cell, "{reef.steps(cell, at(name))}", color)).sorted()
+}
+
+// Lemon's side is the first, and Sapphire's the second.
+fn Screen.expect_both_sides(self, first: Str, second: Str) {
+  expect @numbers(next_writing())
+    == (@steps_to(first, color_of(0)) + @steps_to(second, color_of(1))).sorted()
+  expect @lit_clues().map(clue => clue.cells()) == [[at(first), at(second)]]
+}
+
+fn Screen.expect_plain_measurement(self, center: Str) {
+  expect @numbers(next_writing()) == @steps_to(center, "#c9fbf1") and @lit_clues().is_empty()
+}
+
+test "both sides of a border are numbered in their fish's colors, and ripple from the center" {
+  set_time_limit(120s)
+  screen = open_reef("pool-1")
+  (center, across) = each(("E5", "E6"), ("E6", "E5"))
+  screen.measure(center)
+  screen.tab.click("Both sides")
+  screen.expect_both_sides("E5", "E6")
+  shown = screen.numbers(next_writing())
+  expect ["A1=6 #ffe14d", "A1=7 #7aa7ff", "C5=2 #ffe14d", "C5=2 #7aa7ff"].all(it => shown.has(it))
+
+  // The cell that's measured from is outlined.
+  rims = [center, across].map(name => screen.paint_at(center_of(at(name)) + polar(1.05, 37.5)))
+  expect rims.map(it => it == TestColor { r: 201, g: 251, b: 241, a: 255 }) == [true, false]
+}
+
+test "Both sides goes through a cell's borders in order, until the center moves" {
+  set_time_limit(5m)
+  screen = open_reef("pool-17")
+  screen.measure("B6")
+  for across in ["A6", "B5"] {
+    screen.tab.click("Both sides")
+    screen.expect_both_sides("B6", across)
+  }
+
+  screen.tab.click("Both sides")
+  screen.expect_plain_measurement("B6")
+  screen.tab.press("b")
+  screen.click(at("B6"))
+  screen.expect_both_sides("B6", "A6")
+  screen.click(at("E5"))
+  screen.expect_plain_measurement("E5")
+}
+
+test "a border that's being measured is lit beside the clue that the advice names" {
+  set_time_limit(120s)
+  screen = open_reef("pool-17")
+  screen.place_all(cells("E5 F3"))
+  screen.measure("B5")
+  screen.tab.click("Both sides")
+  screen.tab.click("Pencil")
+  expect screen.lit_clues().map(clue => names(clue.cells())) == ["B6 A6", "B6 B5"]
+}

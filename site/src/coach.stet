@@ -55,7 +55,7 @@ fn about_measuring() -> Advice {
     detail: "Click a cell to count the steps from it, around the coral. The rings stay while you pencil.",
   }
 
-  center = game.measured else return words
+  center = game.measured?.center else return words
   if pointer.cursor is some(cell) and cell != center and game.puzzle.reef.water.has(cell) {
     words.title =
       "{game.puzzle.reef.steps(cell, center).with_noun("step", "steps")} from the center"

@@ -74,3 +74,8 @@ pub fn solve(tab: BrowserTab) {
 
 pub fn headline(tab: BrowserTab) -> Text { tab.texts(css(".coach h2"))[0] }
 pub fn advice(tab: BrowserTab) -> Text { tab.texts(css(".coach p"))[0] }
+
+pub fn measure(tab: BrowserTab, name: Str) {
+  tab.click("Measure")
+  sweep(tab, name)
+}

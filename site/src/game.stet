@@ -2,8 +2,9 @@
 import router
 import storage
 import extra/undo { History }
-import ./lesson { Lesson, illustrating, measuring }
+import ./lesson { Lesson, illustrating, measuring, measuring_sides }
 import ./logbook { as_saved }
+import ./measurement { Measurement }
 import ./rules/clues { Clue, Patch }
 import ./rules/depths { Dive }
 import ./rules/gardens { Fish }
@@ -22,7 +23,7 @@ live linked = Dive.from_code(router.query("reef") else "")
 pub var dive = @linked else Dive.from_code(@book.last) else Dive {}
 pub var chosen: Fish = 0
 pub var tool = Tool.pencil
-pub var measured: Cell? = none
+pub var measured: Measurement? = none
 pub var hint: Hint? = none
 var marks = @book.entry(@dive).notes
 var history = History<Notes>.new()
@@ -56,7 +57,10 @@ pub live plots = if @shows_gardens and @hint is none { survey(@puzzle.reef, @loc
 
 pub live overlay: Lesson? = match @hint {
   some(given) => illustrating(@puzzle.reef, given)
-  none => @measured.map(cell => measuring(@puzzle.reef, cell))
+  none => @measured.map(it => match it.border() {
+    some(:border(near, far)) => measuring_sides(@puzzle.reef, it.center, near, far)
+    else => measuring(@puzzle.reef, it.center)
+  })
 }
 
 pub live can_undo = @history.can_undo()
@@ -112,7 +116,7 @@ pub fn touch(cell: Cell, using: Tool) {
   if @is_solved or not @puzzle.reef.water.has(cell) { return }
   @hint = none
   if using == :measure {
-    @measured = cell
+    if @measured?.center != cell { @measured = Measurement(@puzzle.clues, cell) }
   } else if edit @current_stroke is some(going) {
     going.reach(cell)
   } else {
@@ -126,6 +130,10 @@ pub fn end_stroke() {
 }
 
 pub fn cancel_stroke() { @current_stroke = none }
+
+pub fn next_border() {
+  if edit @measured is some(it) { it.next_border() }
+}
 
 pub fn ask_for_hint() {
   refresh()

@@ -5,12 +5,13 @@ import ./rules/gardens { Fish }
 import ./species { name_of }
 import ./stroke { Tool }
 
-pub type Shortcut = choose(Fish) | pick_up(Tool) | hint | undo | redo | dismiss
+pub type Shortcut = choose(Fish) | pick_up(Tool) | both_sides | hint | undo | redo | dismiss
 
 const always_offered: List<Command<Shortcut>> = [
   Command { id: :pick_up(:pencil), label: "Pencil", keys: "p" },
   Command { id: :pick_up(:place), label: "Place a fish", keys: "f" },
   Command { id: :pick_up(:measure), label: "Measure", keys: "m" },
+  Command { id: :both_sides, label: "Both sides of a border", keys: "b" },
   Command { id: :hint, label: "Hint", keys: "h" },
   Command { id: :dismiss, label: "Hide rings", keys: "escape" },
   Command { id: :undo, label: "Undo", keys: "mod+z" },
@@ -34,6 +35,7 @@ pub fn press_anywhere(event: KeyEvent) {
   match shortcut {
     :choose(fish) => game.choose(fish)
     :pick_up(tool) => game.pick_up(tool)
+    :both_sides => if not event.repeat { game.next_border() }
     :hint => if not event.repeat { game.ask_for_hint() }
     :undo => game.step_back()
     :redo => game.step_forward()

@@ -22,14 +22,31 @@ pub data Lesson {
   shaded: List<Cell> = [],
 }
 
+const plain_color: Literal = "#c9fbf1"
+
 pub fn measuring(reef: Reef, center: Cell) -> Lesson {
   claim result.center == center and result.counts.size == reef.water.size
   claim every at, count in result.counts {
     count.cell == reef.water[at] and count.steps == reef.steps(count.cell, center)
   }
 
-  color: Literal = "#c9fbf1"
-  Lesson { center, color, counts: counts_to(reef, center, reef.water, color) }
+  Lesson { center, color: plain_color, counts: counts_to(reef, center, reef.water, plain_color) }
+}
+
+// Each cell of water gets its steps to each side of a border, in the color of that side's fish.
+pub fn measuring_sides(reef: Reef, center: Cell, near: Patch, far: Patch) -> Lesson {
+  claim result.center == center and result.clue == Clue.border(near, far)
+  claim result.counts.size == 2 * reef.water.size
+  claim every at, cell in reef.water {
+    result.counts[at]
+        == Count { cell, steps: reef.steps(cell, near.cell), color: color_of(near.fish) }
+      and result.counts[reef.water.size + at]
+        == Count { cell, steps: reef.steps(cell, far.cell), color: color_of(far.fish) }
+  }
+
+  counts = counts_to(reef, near.cell, reef.water, color_of(near.fish))
+    + counts_to(reef, far.cell, reef.water, color_of(far.fish))
+  Lesson { center, color: plain_color, counts, clue: Clue.border(near, far) }
 }
 
 pub fn illustrating(reef: Reef, hint: Hint) -> Lesson? {

@@ -1,10 +1,11 @@
 // What the canvas shows, in words, for a screen reader.
 import ./game
+import ./measurement { Measurement }
 import ./pointer
 import ./rules/clues { Clue }
 import ./rules/grid { Cell }
 import ./species { name_of }
-import ./words { describe }
+import ./words { describe, origin_name, steps_text }
 
 pub view Narration() {
   <div class="sr-only">
@@ -14,11 +15,18 @@ pub view Narration() {
     <p id="cursor" aria-live="polite">
       if pointer.cursor is some(cell) { "{grid.name_of(cell)}: {contents(cell).join(", ")}" }
     </p>
+    <p id="origins" aria-live="polite">
+      if game.measured is some(measured) { "Measuring from {origins_of(measured)}." }
+    </p>
   </div>
 }
 
 fn locate(clue: Clue) -> Text {
   "{clue.cells().map(cell => grid.name_of(cell)).join(" and ")}: {describe(clue)}"
+}
+
+fn origins_of(measured: Measurement) -> Text {
+  measured.origins().map(it => "{origin_name(measured, it)} in {grid.name_of(it)}").join(" and ")
 }
 
 fn contents(cell: Cell) -> List<Text> {
@@ -27,6 +35,12 @@ fn contents(cell: Cell) -> List<Text> {
   var parts: List<Text> = ["{mark} for {name_of(game.chosen)}"]
   for home in game.located {
     if home.cell == cell { parts.push("{name_of(home.fish)} is here") }
+  }
+
+  measured = game.measured else return parts
+  for origin in measured.origins() {
+    steps = game.puzzle.reef.steps(cell, origin)
+    parts.push("{steps_text([steps])} from {origin_name(measured, origin)}")
   }
 
   parts

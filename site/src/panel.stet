@@ -2,6 +2,7 @@
 import icons { Icon }
 import ./coach { Coach }
 import ./game
+import ./measuring_panel { MeasuringPanel }
 import ./pictures { FishPicture }
 import ./pointer
 import ./rules/gardens { Fish }
@@ -21,6 +22,7 @@ pub view Panel() {
       <ToolButton tool={:measure}><Icon name={icons.radar}/>"Measure"</ToolButton>
     </div>
     <Actions/>
+    if game.measured is some(measured) { <MeasuringPanel measured={measured}/> }
     <Coach/>
   </aside>
 }

@@ -31,7 +31,7 @@ live picture = Scene {
   arrangement: @arranged,
   plots: game.plots,
   lesson: game.overlay,
-  lit: game.questioned else game.overlay?.clue,
+  lit: game.puzzle.clues.filter(clue => clue == game.questioned or clue == game.overlay?.clue),
   chosen: game.chosen,
   cursor: pointer.cursor,
 }

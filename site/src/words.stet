@@ -1,4 +1,5 @@
-// What the page says about clues and hints.
+// What the page says about clues, hints and measurements.
+import ./measurement { Measurement }
 import ./rules/clues { Clue }
 import ./rules/deduction { Deduction }
 import ./rules/demands { largest_garden, smallest_garden }
@@ -81,10 +82,16 @@ fn reason(reef: Reef, step: Deduction, open: [List<Cell>]) -> Text {
   }
 }
 
+// What a measurement calls one of the cells that it counts from. A side is named by its fish.
+pub fn origin_name(measured: Measurement, origin: Cell) -> Text {
+  side = measured.sides().first_where(it => it.cell == origin) else return "the center"
+  "{name_of(side.fish)}’s side"
+}
+
 fn cells_text(count: Int) -> Text { count.with_noun("cell", "cells") }
 
 // Lists some distances in order, with long runs shortened, as in "1, 3 to 5 or 8 steps".
-fn steps_text(distances: [Int]) -> Text {
+pub fn steps_text(distances: [Int]) -> Text {
   var parts = List<Text>(), next = 0
   for first in distances.sorted() {
     if first < next { continue }

@@ -19,7 +19,7 @@ pub fn draw_clue(pen: Pen, token: Token) {
   for label in token.labels() { Lettering.write(pen, label, ink) }
 }
 
-// A pulsing halo for the clue that the advice is about.
+// A pulsing halo for a clue that's being looked at.
 pub fn draw_spotlight(pen: Pen, token: Token, seconds: F64) {
   size = token.print.between(34.0, 40.0) + 2.0 * (seconds * 4.0).sin()
   disc(pen, token.center, size, "rgb(255 255 255 / 0.35)")

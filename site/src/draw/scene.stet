@@ -22,8 +22,8 @@ pub data Scene {
   arrangement: Arrangement,
   plots: List<Plot>,
   lesson: Lesson?,
-  // The clue that the advice is about.
-  lit: Clue?,
+  // The clue that the advice is about, and the border that's being measured.
+  lit: List<Clue>,
   chosen: Fish,
   cursor: Cell?,
 }
@@ -41,7 +41,7 @@ pub fn draw_scene(pen: Pen, puzzle: Puzzle, scene: Scene, seconds: F64, age: F64
 
   plan = scene.arrangement
   for token in plan.tokens {
-    if token.clue == scene.lit { draw_spotlight(pen, token, seconds) }
+    if scene.lit.has(token.clue) { draw_spotlight(pen, token, seconds) }
   }
 
   draw_arrangement(pen, plan, seconds, age)
