@@ -79,3 +79,6 @@ pub fn measure(tab: BrowserTab, name: Str) {
   tab.click("Measure")
   sweep(tab, name)
 }
+
+// Each fish's steps from the center, or from each side in turn.
+pub fn lists(tab: BrowserTab) -> List<Text> { tab.texts(css(".distances tbody tr > :not(:first-child)")) }

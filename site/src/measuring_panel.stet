@@ -1,10 +1,12 @@
 // The controls that go with a measurement.
+import ./distances { Distances }
 import ./game
 import ./measurement { Measurement }
 
 pub view MeasuringPanel(measured: Measurement) {
   <section class="measuring" aria-label="Measurement">
     if not measured.borders.is_empty() { <Sides measured={measured}/> }
+    <Distances measured={measured}/>
   </section>
 }
 

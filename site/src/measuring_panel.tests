@@ -1,5 +1,5 @@
 import test_tabs { BrowserTab, css, open_tab }
-import ./diver { measure, point, select, sweep }
+import ./diver { lists, measure, place, point, select, sweep }
 
 with test_tabs
 
@@ -38,4 +38,31 @@ test "holding B shows both sides once, and the cursor says its steps to each" {
   expect origins(tab) == sides_of_e5 and tab.attribute("Both sides", "aria-pressed") == "true"
   expect tab.texts(css("#cursor"))
     == ["A1: open for Lemon, 6 steps from Lemon’s side, 7 steps from Sapphire’s side"]
+}
+
+test "the lists count every home that's left, wherever a fish is placed, even during a stroke" {
+  set_time_limit(120s)
+  tab = open_pool()
+  place(tab, "Sapphire", "E6")
+  measure(tab, "A3")
+  expect lists(tab) == ["0 to 8 steps", "0 to 8 steps"]
+  tab.click("Pencil")
+  point(tab, "A3")
+  tab.pointer_down()
+  expect lists(tab) == ["0 to 8 steps", "1 to 8 steps"]
+  tab.pointer_up()
+  tab.click("Undo")
+  expect lists(tab) == ["0 to 8 steps", "0 to 8 steps"]
+}
+
+test "with both sides showing, each fish has a list for each side" {
+  set_time_limit(120s)
+  tab = open_pool()
+  sweep(tab, "E6")
+  measure(tab, "E6")
+  tab.click("Both sides")
+  expect tab.texts(css(".distances thead th"))
+    == ["Fish", "From Lemon’s side", "From Sapphire’s side"]
+  expect tab.texts(css(".distances strong")) == ["Lemon", "Sapphire"]
+  expect lists(tab) == ["0 to 6 steps", "1 to 7 steps", "0 to 6 steps", "0 to 7 steps"]
 }

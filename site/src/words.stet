@@ -88,6 +88,11 @@ pub fn origin_name(measured: Measurement, origin: Cell) -> Text {
   "{name_of(side.fish)}’s side"
 }
 
+// How far away a fish's remaining homes are.
+pub fn reach_text(distances: [Int]) -> Text {
+  if distances.is_empty() { "no homes left" } else { steps_text(distances) }
+}
+
 fn cells_text(count: Int) -> Text { count.with_noun("cell", "cells") }
 
 // Lists some distances in order, with long runs shortened, as in "1, 3 to 5 or 8 steps".

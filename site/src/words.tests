@@ -9,6 +9,7 @@ import ./rules/sketches { channel, hint_about, patch }
 expect steps_text([1, 1]) == "1 step"
 expect steps_text([2, 1]) == "1 or 2 steps"
 expect steps_text([8, 3, 0, 5, 4, 3]) == "0, 3 to 5 or 8 steps"
+expect reach_text([]) == "no homes left"
 
 fn said(cell: Str, need: Need, ruled_out: Str) -> Text {
   explain(channel(), hint_about(cell, need, ruled_out)).detail
