@@ -81,4 +81,18 @@ pub fn measure(tab: BrowserTab, name: Str) {
 }
 
 // Each fish's steps from the center, or from each side in turn.
-pub fn lists(tab: BrowserTab) -> List<Text> { tab.texts(css(".distances tbody tr > :not(:first-child)")) }
+pub fn lists(tab: BrowserTab) -> List<Text> {
+  tab.texts(css(".distances tbody tr > :not(:first-child)"))
+}
+
+pub fn pick(tab: BrowserTab, kind: Str, steps: Int) {
+  tab.click(kind)
+  tab.type("Steps", "{steps}")
+}
+
+pub fn cross_out(tab: BrowserTab) { tab.click(css(".cross-out")) }
+
+// What a screen reader is told of the group that's picked.
+pub fn group(tab: BrowserTab) -> Text { tab.texts(css("#group")).join("") }
+
+pub fn has_group_controls(tab: BrowserTab) -> Bool { tab.count(css(".cross-out")) > 0 }

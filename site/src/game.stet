@@ -4,7 +4,7 @@ import storage
 import extra/undo { History }
 import ./lesson { Lesson, illustrating, measuring, measuring_sides }
 import ./logbook { as_saved }
-import ./measurement { Measurement }
+import ./measurement { Kind, Measurement }
 import ./rules/clues { Clue, Patch }
 import ./rules/depths { Dive }
 import ./rules/gardens { Fish }
@@ -62,6 +62,9 @@ pub live overlay: Lesson? = match @hint {
     else => measuring(@puzzle.reef, it.center)
   })
 }
+
+// The homes that crossing out the picked group would cost the chosen fish.
+pub live group_homes: List<Cell> = @measured?.group()?.homes(@puzzle.reef, @shown, @chosen) else []
 
 pub live can_undo = @history.can_undo()
 pub live can_redo = @history.can_redo()
@@ -133,6 +136,29 @@ pub fn cancel_stroke() { @current_stroke = none }
 
 pub fn next_border() {
   if edit @measured is some(it) { it.next_border() }
+}
+
+pub fn pick_kind(kind: Kind?) {
+  if edit @measured is some(it) { it.pick_kind(kind) }
+}
+
+pub fn pick_steps(steps: Int) {
+  if edit @measured is some(it) { it.pick_steps(@puzzle.reef, steps) }
+}
+
+pub fn pick_side(side: Cell) {
+  if edit @measured is some(it) { it.pick_side(@puzzle.reef, side) }
+}
+
+// If this tab missed another's marks, taking them up hides the group, so no unseen home is lost.
+pub fn cross_out_group() {
+  refresh()
+  end_stroke()
+  group = @measured?.group() else return
+  if @group_homes.is_empty() { return }
+  var next = @marks
+  group.cross_out(@puzzle.reef, edit next, @chosen)
+  change_to(next)
 }
 
 pub fn ask_for_hint() {

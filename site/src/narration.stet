@@ -4,8 +4,9 @@ import ./measurement { Measurement }
 import ./pointer
 import ./rules/clues { Clue }
 import ./rules/grid { Cell }
+import ./rules/groups { Group }
 import ./species { name_of }
-import ./words { describe, origin_name, steps_text }
+import ./words { describe, group_text, origin_name, steps_text }
 
 pub view Narration() {
   <div class="sr-only">
@@ -18,6 +19,11 @@ pub view Narration() {
     <p id="origins" aria-live="polite">
       if game.measured is some(measured) { "Measuring from {origins_of(measured)}." }
     </p>
+    <p id="group" aria-live="polite" aria-atomic="true">
+      if game.measured is some(measured) and measured.group() is some(group) {
+        "{spell_out(measured, group)}"
+      }
+    </p>
   </div>
 }
 
@@ -27,6 +33,12 @@ fn locate(clue: Clue) -> Text {
 
 fn origins_of(measured: Measurement) -> Text {
   measured.origins().map(it => "{origin_name(measured, it)} in {grid.name_of(it)}").join(" and ")
+}
+
+fn spell_out(measured: Measurement, group: Group) -> Text {
+  (name, homes, words) = (name_of(game.chosen), game.group_homes, group_text(measured, group))
+  if homes.is_empty() { return "No homes for {name}, {words}." }
+  "{homes.size.with_noun("home", "homes")} for {name}, {words}: {homes.map(grid.name_of).join(", ")}."
 }
 
 fn contents(cell: Cell) -> List<Text> {
@@ -43,5 +55,6 @@ fn contents(cell: Cell) -> List<Text> {
     parts.push("{steps_text([steps])} from {origin_name(measured, origin)}")
   }
 
+  if game.group_homes.has(cell) { parts.push("in the group") }
   parts
 }

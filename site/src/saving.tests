@@ -2,7 +2,10 @@
 import json
 import random
 import test_tabs { BrowserTab, css, open_blank_tab, open_tab, wait }
-import ./diver { advice, cards, darkened, headline, next_frame, solve, sweep }
+import ./diver {
+  advice, cards, cross_out, darkened, group, has_group_controls, headline, measure, next_frame,
+  pick, solve, sweep,
+}
 import ./logbook { Logbook }
 import ./rules/depths { Dive }
 
@@ -85,6 +88,31 @@ test "each move shows and saves the same, whether or not the tab heard of the la
 
   expect saved_by(asleep) == saved_by(awake)
   expect asleep.screen() == awake.screen()
+}
+
+test "a group leaves out another tab's cross, and is shared with that tab" {
+  set_time_limit(120s)
+  (first, second) = (open_tab("/"), open_tab("/"))
+  sweep(first, "C1")
+  measure(second, "A3")
+  pick(second, "Exactly", 3)
+  expect group(second) == "2 homes for Lemon, exactly 3 steps from the center: C5, D2."
+  cross_out(second)
+  expect cards(first)[0] == "28 homes left" and cards(second)[0] == "28 homes left"
+  expect saved_by(first).entry(Dive {}).hints == 0
+}
+
+// The other tab has rubbed out C1, so the group has a home that this one never showed.
+test "a tab that missed another's save doesn't cross out a group that it showed before" {
+  set_time_limit(120s)
+  tab = open_tab("/")
+  sweep(tab, "C1")
+  measure(tab, "A3")
+  pick(tab, "Exactly", 3)
+  tab.store(:local, "logbook", a2_and_a4_crossed, is_heard: false)
+  cross_out(tab)
+  expect darkened(tab) == "A2 A4" and not has_group_controls(tab)
+  expect tab.stored(:local, "logbook") == a2_and_a4_crossed
 }
 
 const a_third_fish = `{"notes":{"crossed":[{"fish":2,"cell":0}],"placed":[{"fish":2,"cell":0}]}}`

@@ -33,6 +33,7 @@ live picture = Scene {
   lesson: game.overlay,
   lit: game.puzzle.clues.filter(clue => clue == game.questioned or clue == game.overlay?.clue),
   chosen: game.chosen,
+  group_homes: game.group_homes,
   cursor: pointer.cursor,
 }
 

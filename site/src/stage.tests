@@ -1,5 +1,5 @@
 import test_tabs { BrowserTab, TestColor, css, open_tab, wait }
-import ./diver { color, lemon, next_frame, sapphire, solve, sweep }
+import ./diver { color, cross_out, lemon, measure, next_frame, pick, sapphire, solve, sweep }
 import ./rules/grid
 
 with test_tabs
@@ -46,6 +46,18 @@ test "rings are numbered from 0, and spread outward each time that they're asked
   expect shows_zero(tab, "C2", 0.0, 0.0, dark) and not shows_zero(tab, "C3", 0.0, 0.0, dark)
   expect color(tab, "C3", 0.0, 0.0).a == 255 and color(tab, "F7", 0.0, 0.0).a == 0
   wait(1s)
+  expect color(tab, "F7", 0.0, 0.0).a == 255
+}
+
+test "picking a group and crossing it out don't spread the rings again" {
+  set_time_limit(120s)
+  tab = open_tab("/")
+  tab.set_frame_rate(2)
+  measure(tab, "C2")
+  wait(2s)
+  pick(tab, "Exactly", 1)
+  cross_out(tab)
+  wait(500ms)
   expect color(tab, "F7", 0.0, 0.0).a == 255
 }
 

@@ -4,6 +4,7 @@ import ./rules/clues { Clue }
 import ./rules/deduction { Deduction }
 import ./rules/demands { largest_garden, smallest_garden }
 import ./rules/grid { Cell }
+import ./rules/groups { Group }
 import ./rules/hints { Hint }
 import ./rules/reef { Reef }
 import ./species { name_of }
@@ -86,6 +87,17 @@ fn reason(reef: Reef, step: Deduction, open: [List<Cell>]) -> Text {
 pub fn origin_name(measured: Measurement, origin: Cell) -> Text {
   side = measured.sides().first_where(it => it.cell == origin) else return "the center"
   "{name_of(side.fish)}’s side"
+}
+
+// Where a group's homes are, as in "6 or more steps from the center".
+pub fn group_text(measured: Measurement, group: Group) -> Text {
+  match group {
+    :exactly(steps, origin) => "exactly {steps_text([steps])} from {origin_name(measured, origin)}"
+    :or_fewer(steps, origin) => "{steps} or fewer steps from {origin_name(measured, origin)}"
+    :or_more(steps, origin) => "{steps} or more steps from {origin_name(measured, origin)}"
+    :nearer(side, _) => "nearer to {origin_name(measured, side)}"
+    :equally_far(_, _) => "equally far from both sides"
+  }
 }
 
 // How far away a fish's remaining homes are.

@@ -1,10 +1,11 @@
+import browser
 import ../rules/gardens { Fish }
 import ../rules/grid { Cell }
 import ../rules/reef { Reef }
 import ../species { color_of }
 import ./layout { Point, center_of, corner_angle, polar }
 import ./scenery { tile_size }
-import ./shapes { Pen, disc, faded, hexagon, ink, line }
+import ./shapes { Pen, disc, faded, hexagon, ink, line, outline, trace_hexagon }
 
 // The chosen fish's ruled-out homes go dark, so that what's left stands out.
 pub fn draw_crosses(pen: Pen, reef: Reef, fish: Fish, open: [Cell]) {
@@ -19,6 +20,20 @@ fn draw_cross(pen: Pen, center: Point, color: Str) {
   for arm in [Point { x: 9.0, y: 8.0 }, Point { x: 7.5, y: -9.0 }] {
     line(pen, [center - arm, center + arm], 3.0, color)
   }
+}
+
+// Homes that would be crossed out go pale, inside a dashed line. That's unlike a garden, a cross
+// or a hint's red, and is the same whether or not the group is right.
+pub fn draw_group(pen: Pen, fish: Fish, homes: [Cell]) {
+  pen.save()
+  pen.set_line_dash([8.0, 12.0])
+  for cell in homes {
+    hexagon(pen, center_of(cell), tile_size, "rgb(255 255 255 / 0.42)")
+    trace_hexagon(pen, center_of(cell), tile_size - 2.0)
+    outline(pen, 4.5, color_of(fish))
+  }
+
+  pen.restore()
 }
 
 // Each fish has its own corner of a cell, with a dot there while it could live in that cell. A fish

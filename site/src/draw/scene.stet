@@ -11,7 +11,7 @@ import ./clue_marks { draw_clue, draw_spotlight, draw_verdict }
 import ./fish { Pose, draw_damselfish, hovering }
 import ./garden_marks { draw_plot }
 import ./layout { center_of }
-import ./pencil_marks { draw_crosses, draw_dots }
+import ./pencil_marks { draw_crosses, draw_dots, draw_group }
 import ./rings { draw_numbers, draw_rings }
 import ./scenery { tile_size }
 import ./shapes { Pen, outline, trace_hexagon }
@@ -25,6 +25,8 @@ pub data Scene {
   // The clue that the advice is about, and the border that's being measured.
   lit: List<Clue>,
   chosen: Fish,
+  // Its homes in the group that the player is looking at.
+  group_homes: List<Cell>,
   cursor: Cell?,
 }
 
@@ -33,6 +35,7 @@ pub fn draw_scene(pen: Pen, puzzle: Puzzle, scene: Scene, seconds: F64, age: F64
   draw_crosses(pen, puzzle.reef, scene.chosen, scene.open[scene.chosen])
   for plot in scene.plots { draw_plot(pen, plot, scene.plots) }
   if scene.lesson is some(lesson) { draw_rings(pen, puzzle.reef, lesson, age) }
+  draw_group(pen, scene.chosen, scene.group_homes)
   draw_dots(pen, puzzle.reef, scene.open)
   if scene.cursor is some(cell) {
     trace_hexagon(pen, center_of(cell), tile_size - 1.0)
