@@ -5,13 +5,29 @@ import ./rules/gardens { Fish }
 import ./species { name_of }
 import ./stroke { Tool }
 
-pub type Shortcut = choose(Fish) | pick_up(Tool) | both_sides | hint | undo | redo | dismiss
+pub type Shortcut =
+  | choose(Fish)
+  | pick_up(Tool)
+  | hint
+  | undo
+  | redo
+  | dismiss
+  | both_sides
+  | other_side
+  | next_kind
+  | add_steps(Int)
+  | cross_out
 
 const always_offered: List<Command<Shortcut>> = [
   Command { id: :pick_up(:pencil), label: "Pencil", keys: "p" },
   Command { id: :pick_up(:place), label: "Place a fish", keys: "f" },
   Command { id: :pick_up(:measure), label: "Measure", keys: "m" },
   Command { id: :both_sides, label: "Both sides of a border", keys: "b" },
+  Command { id: :other_side, label: "Pick the other side", keys: "s" },
+  Command { id: :next_kind, label: "Next kind of group", keys: "g" },
+  Command { id: :add_steps(1), label: "One step more", keys: "=" },
+  Command { id: :add_steps(-1), label: "One step fewer", keys: "-" },
+  Command { id: :cross_out, label: "Cross out the group", keys: "x" },
   Command { id: :hint, label: "Hint", keys: "h" },
   Command { id: :dismiss, label: "Hide rings", keys: "escape" },
   Command { id: :undo, label: "Undo", keys: "mod+z" },
@@ -36,6 +52,10 @@ pub fn press_anywhere(event: KeyEvent) {
     :choose(fish) => game.choose(fish)
     :pick_up(tool) => game.pick_up(tool)
     :both_sides => if not event.repeat { game.next_border() }
+    :other_side => if game.measured?.other_side() is some(side) { game.pick_side(side) }
+    :next_kind => game.pick_kind(game.measured?.next_kind())
+    :add_steps(more) => if game.measured is some(it) { game.pick_steps(it.steps + more) }
+    :cross_out => game.cross_out_group()
     :hint => if not event.repeat { game.ask_for_hint() }
     :undo => game.step_back()
     :redo => game.step_forward()

@@ -63,6 +63,11 @@ pub fn Measurement.kinds(self) -> List<Kind> {
   Kind.all.filter(kind => kind.counts_steps or @border() is not none)
 }
 
+// After the last kind, there's no group.
+pub fn Measurement.next_kind(self) -> Kind? {
+  @kinds().first_where(kind => @kind is not some(picked) or Int(kind) > Int(picked))
+}
+
 pub fn Measurement.pick_kind(edit self, kind: Kind?) { @kind = kind }
 
 // The steps from the origin to the farthest water.
