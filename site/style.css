@@ -46,6 +46,8 @@ dialog h2 { font-size: 1.4rem }
 dialog > header { display: flex; align-items: center; justify-content: space-between }
 
 @media (max-width: 860px) {
+  /* Otherwise a measurement's controls could bring a scroll bar, which would narrow the reef. */
+  :root:not(:has(:modal)) { overflow-y: scroll }
   .game { grid-template: "header" "stage" "panel" "legend" 1fr / minmax(0, 1fr); height: auto; min-height: 100dvh; padding: 0.6rem 0.4rem }
   h1 { font-size: 1.1rem }
 }

@@ -21,6 +21,22 @@ test "a hint doesn't resize the reef in a short window" {
   expect tab.bounding_box(css("#reef")) == before
 }
 
+test "a measurement's controls don't move the reef" {
+  set_time_limit(120s)
+  tab = open_tab("/?reef=maze-77")
+  (width, height) = each((1200, 560), (800, 1100), (360, 740))
+  tab.resize(width, height)
+  before = tab.bounding_box(css("#reef"))
+  tab.focus(css("#reef"))
+  for key in "m down down down right right right right right right space b g".words() {
+    tab.press(key)
+  }
+
+  expect tab.is_visible("Equally far") and tab.bounding_box(css("#reef")) == before
+  expect not tab.overflows_horizontally(css("html"))
+    and not tab.overflows_horizontally(css("aside"))
+}
+
 test "the guide opens and closes, and keys don't reach the game behind it" {
   tab = open_tab("/")
   tab.click("How to play")

@@ -1,7 +1,7 @@
 // Reads the reef's canvas back at every depth, and compares it with the proved rules.
 import json
 import test_tabs { BrowserTab, TestColor, css, open_blank_tab, wait }
-import ./diver { advice, cards, headline, lemon, sapphire, select }
+import ./diver { advice, cards, group, headline, lemon, sapphire, select }
 import ./draw/arrangement { arrange }
 import ./draw/layout { Camera, Label, Point, cell_under, center_of, polar }
 import ./draw/lettering { Lettering }
@@ -526,4 +526,44 @@ test "a border that's being measured is lit beside the clue that the advice name
   screen.tab.click("Both sides")
   screen.tab.click("Pencil")
   expect screen.lit_clues().map(clue => names(clue.cells())) == ["B6 A6", "B6 B5"]
+}
+
+// All of the reef and of each control is on the screen, and the page hasn't scrolled.
+fn Screen.expect_all_in_view(self) {
+  for box in @tab.bounding_boxes(css("h1, #reef, .fish, .actions, .measuring :is(button, input)")) {
+    expect box.x >= -0.5
+      and box.x + box.width <= 375.5
+      and box.y >= 0.0
+      and box.y + box.height <= 700.0
+  }
+
+  expect not @tab.overflows_horizontally(css("html"))
+    and not @tab.overflows_horizontally(css(".measuring"))
+}
+
+test "on a phone, a maze's groups can be read and crossed out with the whole reef in view" {
+  set_time_limit(5m)
+  screen = open_reef("maze-77", on_phone: true)
+  (tab, before) = (screen.tab, screen.tab.bounding_box(css("#reef")))
+  screen.measure("C7")
+  tab.tap("Both sides")
+  expect screen.legible().filter(it => it.starts_with("B10="))
+    == ["B10=3", "B10=4", "B10=H", "B10=S"]
+  for it in next_writing().filter(written => written.color == ink) {
+    expect paints.has(screen.paint_at(it.label.center))
+  }
+
+  for control in [css(".fish", showing: "Sapphire"), "Nearer"] { tab.tap(control) }
+  expect group(tab).starts_with("50 homes for Sapphire, nearer to Lemon’s side")
+  screen.expect_all_in_view()
+  for control in [css(".cross-out"), "Equally far"] { tab.tap(control) }
+  expect group(tab).ends_with(": G11, H11.")
+  tab.tap(css(".cross-out"))
+  screen.measure("G10")
+  for control in [css(".fish", showing: "Talbot"), "Or more"] { tab.tap(control) }
+  for _ in 0..10 { tab.tap("One step more") }
+  tab.tap(css(".cross-out"))
+  expect cards(tab)[1] == "13 homes left" and cards(tab)[4] == "55 homes left"
+  screen.expect_all_in_view()
+  expect tab.bounding_box(css("#reef")) == before
 }

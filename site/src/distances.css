@@ -1,4 +1,4 @@
-.distances { font-size: 0.8rem }
+.distances { margin: 0; padding: 0; font-size: 0.8rem }
 
 .distances :global(:is(th, td)) {
   height: auto;

@@ -33,3 +33,21 @@ aside > * { flex: none }
   .fish { flex-direction: column; gap: 0; padding: 0.15rem 0; font-size: 0.78rem; text-align: center }
   .fish small { margin: 0; font-size: min(0.75rem, 2.55vw); line-height: 1.2 }
 }
+
+/* A measurement's controls need room, which the fish's cards give up. */
+.compact .brief { display: none }
+
+@media (min-width: 861px) {
+  .compact .school:has(> :nth-child(4)) {
+    grid-auto-flow: column;
+    grid-auto-columns: minmax(0, 1fr);
+    gap: 0.2rem;
+  }
+
+  .compact .school:has(> :nth-child(4)) .fish { flex-direction: column; gap: 0; padding: 0.15rem 0; font-size: 0.78rem; text-align: center }
+  .compact .school:has(> :nth-child(4)) small { margin: 0; font-size: 0.7rem; line-height: 1.2 }
+}
+
+@media (max-width: 860px) {
+  .compact .fish :global(canvas) { display: none }
+}

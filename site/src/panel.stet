@@ -11,7 +11,7 @@ import ./stroke { Tool }
 
 pub view Panel() {
   // A finger can press a button while the mouse is dragging. That ends the drag, as a key does.
-  <aside on.pointerup={pointer.let_go()}>
+  <aside class.compact={game.measured is not none} on.pointerup={pointer.let_go()}>
     <p class="brief">"Find the {game.puzzle.fish_count()} fish that hide on this reef."</p>
     <div class="school" role="group" aria-label="Fish to find">
       for fish in 0..game.puzzle.fish_count() { <FishCard fish={fish}/> }
