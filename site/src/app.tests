@@ -41,6 +41,8 @@ test "the guide opens and closes, and keys don't reach the game behind it" {
   tab = open_tab("/")
   tab.click("How to play")
   expect tab.has_text(role(:dialog), "fewest steps")
+  expect tab.has_text(role(:dialog), "Both sides")
+    and tab.has_text(role(:dialog), "Cross out a group")
   tab.press("h")
   tab.press("escape")
   expect tab.count(role(:dialog)) == 0 and tab.is_disabled("Undo")

@@ -48,6 +48,14 @@ pub view Guide(on.close) {
       </li>
       <li><strong>"Measure "</strong>"from a clue to count steps, and compare the two fish."</li>
       <li>
+        <strong>"Both sides "</strong>
+        "is offered when you measure from a border. Each cell shows its steps to each side, in that fish’s color. Press it again for the cell’s next border."
+      </li>
+      <li>
+        <strong>"Cross out a group. "</strong>
+        "While you measure, a table lists how far each fish can still be. Pick the chosen fish’s homes by their steps, or by the side that they’re nearer to. They turn pale, and one press crosses them all out. That costs no star, and nothing checks that you’re right."
+      </li>
+      <li>
         <strong>"Place "</strong>
         "a fish, or right-click, to try an idea. You never need to guess, since every reef has one answer that can be reasoned out."
       </li>
