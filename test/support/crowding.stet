@@ -4,7 +4,7 @@ import /site/src/draw/arrangement { Arrangement, Swimmer, arrange }
 import /site/src/draw/layout { Label, Point, cell_under }
 import /site/src/draw/print { Print }
 import /site/src/draw/spots { Spot }
-import /site/src/lesson { Count }
+import /site/src/lesson { Count, measuring_sides }
 import /site/src/rules/clues { Patch }
 import /site/src/rules/grid { Cell }
 import /site/src/rules/puzzle { Puzzle }
@@ -25,6 +25,19 @@ pub fn fault_in(board: Puzzle) -> Literal? {
         plan = arrange(board.clues, located, some([]), counts, print)
         if fault_of(plan, located) is some(fault) { return fault }
       }
+    }
+  }
+
+  fault_with_both_sides(board)
+}
+
+// A real measurement mixes one digit with two, which can be placed differently.
+fn fault_with_both_sides(board: Puzzle) -> Literal? {
+  for clue in board.clues {
+    :border(near, far) = clue else continue
+    counts = measuring_sides(board.reef, near.cell, near, far).counts
+    for print in Print.all {
+      if fault_of(arrange(board.clues, [], none, counts, print), []) is some(fault) { return fault }
     }
   }
 
