@@ -53,6 +53,7 @@ pub fn Measurement.origins(self) -> List<Cell> { @border()?.cells() else [@cente
 pub fn Measurement.next_border(edit self) {
   claim @center == old @center and @borders == old @borders
   claim @border() == @borders.get(old @turn)
+  claim @turn == if old @turn == @borders.size { 0 } else { old @turn + 1 }
 
   if @borders.is_empty() { return }
   turn = if @turn < @borders.size { @turn + 1 } else { 0 }
