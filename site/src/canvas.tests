@@ -21,9 +21,9 @@ import ./species { color_of, name_of }
 import ./words { describe }
 
 // It paints nothing, so a label's place shows what the label would be written on.
-type UnpaintedLettering {}
+pub data UnpaintedLettering {}
 
-UnpaintedLettering is Lettering {
+pub UnpaintedLettering is Lettering {
   fn write(self, _pen: Pen, _label: Label, _color: Str) {}
 }
 
@@ -39,10 +39,10 @@ const paints = [
   TestColor { r: 255, g: 138, b: 216, a: 255 },
 ]
 
-data Screen { tab: BrowserTab, dive: Dive, board: Puzzle, camera: Camera }
+pub data Screen { tab: BrowserTab, dive: Dive, board: Puzzle, camera: Camera }
 
 // With reduced motion, one frame shows the rings fully spread.
-fn open_reef(code: Str, on_phone: Bool = false) -> Screen {
+pub fn open_reef(code: Str, on_phone: Bool = false) -> Screen {
   dive = Dive.from_code(code) else panic("there's no such reef")
   tab = open_blank_tab()
   tab.set_reduced_motion(true)
@@ -54,12 +54,12 @@ fn open_reef(code: Str, on_phone: Bool = false) -> Screen {
   Screen { tab, dive, board: generate(dive), camera }
 }
 
-fn Screen.paint_at(self, point: Point) -> TestColor {
+pub fn Screen.paint_at(self, point: Point) -> TestColor {
   pixel = @camera.to_pixels(point)
   @tab.color_at(css("#reef"), pixel.x, pixel.y)
 }
 
-fn Screen.click(self, cell: Cell) {
+pub fn Screen.click(self, cell: Cell) {
   pixel = @camera.to_pixels(center_of(cell))
   @tab.point_at(css("#reef"), pixel.x, pixel.y)
   @tab.pointer_down()
@@ -74,10 +74,10 @@ fn Screen.place_all(self, homes: [Cell]) {
   }
 }
 
-data Written { label: Label, color: Text }
+pub data Written { label: Label, color: Text }
 
 // What the next frame writes. A wait can draw several that are alike, so repeats are left out.
-fn next_writing() -> List<Written> {
+pub fn next_writing() -> List<Written> {
   earlier = Lettering.write.calls.size
   wait(250ms)
   var found = List<Written>()
@@ -152,9 +152,14 @@ test "every clue is drawn in its place, with its fish's letters and colors, and 
 fn Screen.expect_no_label_hidden(self) {
   writing = next_writing()
   @expect_clues(writing)
+  @expect_uncovered(writing)
+}
+
+pub fn Screen.expect_uncovered(self, writing: [Written]) {
   for written in writing.filter(it => it.color == ink) {
     (center, reach) = (written.label.center, written.label.size * 0.22)
     paper = @paint_at(center)
+    expect paints.has(paper)
     for (x, y) in [(reach, 0.0), (-reach, 0.0), (0.0, reach), (0.0, -reach)] {
       expect @paint_at(center + Point { x, y }) == paper
     }
@@ -214,7 +219,7 @@ test "fish and the clues in their cells are all painted clear of each other" {
   }
 
   located = List.filled_by(2, fish => Patch { fish, cell: homes[fish] })
-  for it in arrange(screen.board.clues, located, none, [], :fine).swimmers {
+  for it in arrange(screen.board.clues, located, [], [], :fine).swimmers {
     expect cell_under(:pool, it.center) == homes[it.fish]
     for x in [-9.0, 0.0, 9.0] {
       expect screen.paint_at(it.center + Point { x, y: -3.0 } * it.size) == paints[it.fish]
@@ -234,7 +239,7 @@ test "measuring writes its steps on every cell of water" {
 }
 
 // What the next frame writes in type of at least 9 pixels, each after the name of its cell.
-fn Screen.legible(self) -> List<Text> {
+pub fn Screen.legible(self) -> List<Text> {
   found = next_writing().filter(it => it.label.size * @camera.scale >= 9.0).map(it => {
     cell = cell_under(@dive.depth, it.label.center) else panic("a label is off the reef")
     "{grid.name_of(cell)}={it.label.text}"
@@ -358,7 +363,7 @@ fn Screen.has_halo(self, clue: Clue) -> Bool {
   })
 }
 
-fn Screen.lit_clues(self) -> List<Clue> {
+pub fn Screen.lit_clues(self) -> List<Clue> {
   wait(250ms)
   @board.clues.filter(clue => @has_halo(clue))
 }
@@ -414,7 +419,7 @@ test "five misplaced fish each get their garden, and each clue gets its verdict"
   }
 
   located = List.filled_by(5, fish => Patch { fish, cell: homes[fish] })
-  plan = arrange(screen.board.clues, located, some([]), [], :fine)
+  plan = arrange(screen.board.clues, located, [], [], :fine, has_ticks: true)
   for clue in screen.board.clues {
     spot =
       plan.verdicts[plan.tokens.find_where(it => it.clue == clue) else panic("it's drawn")].spot
@@ -427,8 +432,8 @@ test "five misplaced fish each get their garden, and each clue gets its verdict"
   expect headline(screen.tab) == "That fits 4 of the 7 clues"
 }
 
-const kept = TestColor { r: 91, g: 229, b: 143, a: 255 }
-const broken = TestColor { r: 255, g: 84, b: 104, a: 255 }
+pub const kept = TestColor { r: 91, g: 229, b: 143, a: 255 }
+pub const broken = TestColor { r: 255, g: 84, b: 104, a: 255 }
 
 test "a maze's coral is drawn where it is" {
   screen = open_reef("maze-9999")
@@ -464,7 +469,7 @@ test "on a finished maze, each of the five owners leaves home for a chase, and c
   for states in seen { expect states.starts_with("home away home") }
 }
 
-fn Screen.measure(self, name: Str) {
+pub fn Screen.measure(self, name: Str) {
   @tab.click("Measure")
   @click(at(name))
 }

@@ -24,16 +24,20 @@ fn about_winning() -> Advice {
 }
 
 fn about_broken(clue: Clue) -> Advice {
-  total = game.puzzle.clues.size
+  (total, broken) = (game.puzzle.clues.size, game.broken.size)
   Advice {
-    title: "That fits {total - game.broken.size} of the {total} clues",
+    title: if game.is_judged {
+      "That fits {total - broken} of the {total} clues"
+    } else {
+      "That breaks {broken.with_noun("clue", "clues")}"
+    },
     detail: "Look again at {describe(clue)}. Drag a fish, and watch the borders move.",
   }
 }
 
 fn about_tool(name: Str) -> Advice {
   match game.tool {
-    :pencil if game.open[game.chosen].is_empty() => Advice {
+    :pencil if game.is_homeless => Advice {
       title: "{name} has nowhere left to live",
       detail: "Click a cross to rub it out.",
     }

@@ -40,16 +40,18 @@ pub live is_solved = @marks.solves(@puzzle)
 // If a hint finds the last fish, the ending waits until that has been read.
 pub live is_celebrating = @is_solved and @hint is none
 
-// Clues are only judged once every fish is somewhere.
+// A clue can be broken sooner, but none is known to be kept until every fish is somewhere.
 pub live is_judged = @located.size == @puzzle.fish_count()
 pub live broken = @shown.broken_clues(@puzzle)
 
-// The broken clue that the player is asked to look at again. A hint or Measure has its own advice.
-pub live questioned: Clue? = if @hint is none and @tool != :measure {
-  @broken.first()
-} else {
-  none
-}
+// The Pencil is in hand, and all of the chosen fish's homes are crossed out.
+pub live is_homeless = @tool == :pencil and @open[@chosen].is_empty()
+
+// A hint or Measure has its own advice. So does a homeless fish, until every fish is somewhere.
+live has_other_advice = @hint is not none or @tool == :measure or (@is_homeless and not @is_judged)
+
+// The broken clue that the player is asked to look at again.
+pub live questioned: Clue? = if @has_other_advice { none } else { @broken.first() }
 
 // Gardens would get in the way of penciling, so then they wait for the last fish.
 live shows_gardens = @is_judged or @tool == :place or (@current_stroke?.is_carrying() else false)

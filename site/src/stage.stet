@@ -21,9 +21,10 @@ var print = Print.fine
 live arranged = arrange(
   game.puzzle.clues,
   game.located,
-  if game.is_judged { game.broken } else { none },
+  game.broken,
   game.overlay?.counts else [],
   @print,
+  has_ticks: game.is_judged,
 )
 
 live picture = Scene {

@@ -22,7 +22,7 @@ pub fn fault_in(board: Puzzle) -> Literal? {
       counts =
         group.flat_map(cell => List.filled(how_many, Count { cell, steps: 10, color: "white" }))
       for print in Print.all {
-        plan = arrange(board.clues, located, some([]), counts, print)
+        plan = arrange(board.clues, located, [], counts, print, has_ticks: true)
         if fault_of(plan, located) is some(fault) { return fault }
       }
     }
@@ -37,7 +37,7 @@ fn fault_with_both_sides(board: Puzzle) -> Literal? {
     :border(near, far) = clue else continue
     counts = measuring_sides(board.reef, near.cell, near, far).counts
     for print in Print.all {
-      if fault_of(arrange(board.clues, [], none, counts, print), []) is some(fault) { return fault }
+      if fault_of(arrange(board.clues, [], [], counts, print), []) is some(fault) { return fault }
     }
   }
 

@@ -15,7 +15,7 @@ pub data Verdict { spot: Spot, is_kept: Bool }
 pub data Number { count: Count, spot: Spot, type_size: F64 }
 
 pub type Arrangement {
-  // Borders come first, so that a size is painted over their tabs. Any verdicts are in this order.
+  // Borders come first, so that a size is painted over their tabs. The verdicts keep this order.
   pub readonly tokens: List<Token>,
   pub readonly swimmers: List<Swimmer> = [],
   pub readonly verdicts: List<Verdict> = [],
@@ -26,19 +26,20 @@ pub type Arrangement {
 const label_harm = 200.0
 const shape_harm = 10.0
 
-// `broken` is none until the clues can be judged.
+// Each broken clue gets a cross. With `has_ticks`, each of the others gets a tick.
 pub fn arrange(
   clues: [Clue],
   located: [Patch],
-  broken: List<Clue>?,
+  broken: [Clue],
   counts: [Count],
   print: Print,
+  has_ticks: Bool = false,
 ) -> Arrangement {
   layered = clues.sorted_by(clue => clue is not :border(_, _))
   var plan = Arrangement { tokens: layered.map(clue => Token.of(clue, print)) }
   plan.move_tokens(located.map(home => home.cell))
   for home in located { plan.add_fish(home) }
-  if broken is some(wrong) { plan.add_verdicts(wrong) }
+  plan.add_verdicts(broken, has_ticks)
   plan.add_numbers(counts, print)
   plan
 }
@@ -88,8 +89,9 @@ fn Arrangement.add_fish(edit self, home: Patch) {
 const detours = [0.0, 1.0, -1.0, 2.0, -2.0, 3.0, -3.0, 4.0, -4.0, 5.0, -5.0, 6.0]
 
 // A tick or a cross goes to the upper right of its clue, if there's room.
-fn Arrangement.add_verdicts(edit self, broken: [Clue]) {
-  @verdicts = @tokens.map(token => {
+fn Arrangement.add_verdicts(edit self, broken: [Clue], has_ticks: Bool) {
+  judged = @tokens.filter(token => has_ticks or broken.has(token.clue))
+  @verdicts = judged.map(token => {
     others = @tokens.filter(other => other.clue != token.clue)
     obstacles = writing(token.labels()) + others.flat_map(taken_by) + @taken_by_fish()
     choices = detours.map(turn => Spot {

@@ -31,7 +31,7 @@ pub fn draw_example(pen: Pen, print: Print) {
   plots = survey(reef, homes)
   draw_scenery(pen, board, reef, 3)
   for plot in plots { draw_plot(pen, plot, plots) }
-  plan = arrange([border, dispute, garden], homes, none, plots.map(count_on), print)
+  plan = arrange([border, dispute, garden], homes, [], plots.map(count_on), print)
   draw_arrangement(pen, plan, 0.0, F64.infinity())
 }
 

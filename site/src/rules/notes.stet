@@ -1,5 +1,6 @@
 // What the player has marked on a reef.
 import json { Json }
+import ./breaches { is_breached }
 import ./clues { Clue, Patch, are_different_fish, fits }
 import ./gardens { Fish }
 import ./grid { Cell }
@@ -101,20 +102,25 @@ pub fn Notes.homes(self, puzzle: Puzzle) -> List<Cell>? {
   found
 }
 
-// No clue counts as broken until every fish is located.
+// While a fish is hidden, a clue counts as broken only if the others break it already.
 pub fn Notes.broken_clues(self, puzzle: Puzzle) -> List<Clue> {
   claim every clue: Clue {
     result.has(clue)
-      == (puzzle.clues.has(clue)
-        and @homes(puzzle) is some(found)
-        and not clue.holds(puzzle.reef, found))
+      == (puzzle.clues.has(clue) and match @homes(puzzle) {
+        some(found) => not clue.holds(puzzle.reef, found)
+        none => is_breached(puzzle.reef, @located(puzzle), clue)
+      })
   }
 
   // A player whose fish are all somewhere has either won, or is shown a clue to look at again.
   claim if @homes(puzzle) is not none { result.is_empty() == @solves(puzzle) }
 
-  homes = @homes(puzzle) else return []
-  puzzle.clues.filter(clue => not clue.holds(puzzle.reef, homes))
+  if @homes(puzzle) is some(homes) {
+    return puzzle.clues.filter(clue => not clue.holds(puzzle.reef, homes))
+  }
+
+  so_far = @located(puzzle)
+  puzzle.clues.filter(clue => is_breached(puzzle.reef, so_far, clue))
 }
 
 // The player is judged by the clues, which comes to the same as having found the answer.
