@@ -43,6 +43,7 @@ test "the guide opens and closes, and keys don't reach the game behind it" {
   expect tab.has_text(role(:dialog), "fewest steps")
   expect tab.has_text(role(:dialog), "Both sides")
     and tab.has_text(role(:dialog), "Cross out a group")
+  expect tab.has_text(role(:dialog), "A red mark")
   tab.press("h")
   tab.press("escape")
   expect tab.count(role(:dialog)) == 0 and tab.is_disabled("Undo")

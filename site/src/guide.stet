@@ -59,6 +59,10 @@ pub view Guide(on.close) {
         <strong>"Place "</strong>
         "a fish, or right-click, to try an idea. You never need to guess, since every reef has one answer that can be reasoned out."
       </li>
+      <li>
+        <strong>"A red mark "</strong>
+        "shows on a clue once the fish that it names are on the reef, and the fish so far break it. Any of them can be the cause, and it costs no star. Green ticks wait for the last fish. So does a garden that’s too large, since a hidden fish may still shrink it."
+      </li>
     </ul>
     <details>
       <summary>"Keyboard"</summary>
