@@ -112,10 +112,16 @@ pub fn Notes.broken_clues(self, puzzle: Puzzle) -> List<Clue> {
       })
   }
 
+  // No clue is blamed on fish that are all in their real homes, however few they are.
+  claim if every home in @located(puzzle) { home.cell == puzzle.answer[home.fish] } {
+    result.is_empty()
+  }
+
   // A player whose fish are all somewhere has either won, or is shown a clue to look at again.
   claim if @homes(puzzle) is not none { result.is_empty() == @solves(puzzle) }
 
   if @homes(puzzle) is some(homes) {
+    prove every fish, cell in homes { @located(puzzle).has(Patch { fish, cell }) }
     return puzzle.clues.filter(clue => not clue.holds(puzzle.reef, homes))
   }
 
