@@ -10,7 +10,8 @@ import /site/src/rules/grid { Cell }
 import /site/src/rules/puzzle { Puzzle }
 
 // The player can put a fish in any cell, and it can get one number or two. That's tried on each
-// clue's cell alone, and then on all of the water at once.
+// clue's cell alone, and then on all of the water at once. Numbers are placed around the verdicts,
+// so a cell is tried with every verdict, and with each of its own red marks alone.
 pub fn fault_in(board: Puzzle) -> Literal? {
   var groups = List<List<Cell>>()
   for cell in Set.of(board.clues.flat_map(clue => clue.cells())) { groups.push([cell]) }
@@ -24,6 +25,11 @@ pub fn fault_in(board: Puzzle) -> Literal? {
       for print in Print.all {
         plan = arrange(board.clues, located, [], counts, print, has_ticks: true)
         if fault_of(plan, located) is some(fault) { return fault }
+        [cell] = group else continue
+        for clue in board.clues.filter(it => it.cells().has(cell)) {
+          alone = arrange(board.clues, located, [clue], counts, print)
+          if fault_of(alone, located) is some(fault) { return fault }
+        }
       }
     }
   }
@@ -31,13 +37,17 @@ pub fn fault_in(board: Puzzle) -> Literal? {
   fault_with_both_sides(board)
 }
 
-// A real measurement mixes one digit with two, which can be placed differently.
+// A real measurement mixes one digit with two, which can be placed differently. It's tried with
+// no red mark, with just the border's, and with every clue's.
 fn fault_with_both_sides(board: Puzzle) -> Literal? {
   for clue in board.clues {
     :border(near, far) = clue else continue
     counts = measuring_sides(board.reef, near.cell, near, far).counts
     for print in Print.all {
-      if fault_of(arrange(board.clues, [], [], counts, print), []) is some(fault) { return fault }
+      for broken in [[], [clue], copy board.clues] {
+        plan = arrange(board.clues, [], broken, counts, print)
+        if fault_of(plan, []) is some(fault) { return fault }
+      }
     }
   }
 

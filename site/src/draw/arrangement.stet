@@ -39,8 +39,11 @@ pub fn arrange(
   var plan = Arrangement { tokens: layered.map(clue => Token.of(clue, print)) }
   plan.move_tokens(located.map(home => home.cell))
   for home in located { plan.add_fish(home) }
-  plan.add_verdicts(broken, has_ticks)
+  if has_ticks or not broken.is_empty() { plan.add_verdicts(broken) }
   plan.add_numbers(counts, print)
+
+  // A tick that waits still keeps its room, so numbers sit the same whichever clues are broken.
+  if not has_ticks { plan.verdicts.retain(it => not it.is_kept) }
   plan
 }
 
@@ -89,9 +92,8 @@ fn Arrangement.add_fish(edit self, home: Patch) {
 const detours = [0.0, 1.0, -1.0, 2.0, -2.0, 3.0, -3.0, 4.0, -4.0, 5.0, -5.0, 6.0]
 
 // A tick or a cross goes to the upper right of its clue, if there's room.
-fn Arrangement.add_verdicts(edit self, broken: [Clue], has_ticks: Bool) {
-  judged = @tokens.filter(token => has_ticks or broken.has(token.clue))
-  @verdicts = judged.map(token => {
+fn Arrangement.add_verdicts(edit self, broken: [Clue]) {
+  @verdicts = @tokens.map(token => {
     others = @tokens.filter(other => other.clue != token.clue)
     obstacles = writing(token.labels()) + others.flat_map(taken_by) + @taken_by_fish()
     choices = detours.map(turn => Spot {
