@@ -9,7 +9,7 @@ import ./draw/layout { Point, center_of }
 import ./draw/lettering { Lettering }
 import ./draw/print { Print }
 import ./logbook { Logbook }
-import ./rules/clues { Patch }
+import ./rules/clues { Clue, Patch }
 import ./rules/hints { give_hint }
 import ./rules/notes { Notes }
 import ./rules/sketches { at, names, patch }
@@ -27,9 +27,9 @@ fn point(screen: Screen, name: Str) {
   screen.tab.point_at(css("#reef"), pixel.x, pixel.y)
 }
 
-// The verdicts that are painted, in the clues' order. Where they go depends on the fish, so `homes`
-// has a cell for each in turn, or "-" if it's hidden.
-fn verdicts(screen: Screen, homes: Str) -> List<Text> {
+// Where each clue's verdict goes, in the clues' order. That depends on the fish, so `homes` has a
+// cell for each in turn, or "-" if it's hidden.
+fn verdict_centers(screen: Screen, homes: Str) -> List<(Clue, Point)> {
   var located = List<Patch>()
   for fish, name in homes.words().list() {
     if name != "-" { located.push(Patch { fish, cell: at(name) }) }
@@ -37,10 +37,17 @@ fn verdicts(screen: Screen, homes: Str) -> List<Text> {
 
   print = Print.at_scale(screen.camera.scale)
   plan = arrange(screen.board.clues, located, [], [], print, has_ticks: true)
-  wait(250ms)
-  screen.board.clues.filter_map(clue => {
+  screen.board.clues.map(clue => {
     index = plan.tokens.find_where(it => it.clue == clue) else panic("it's drawn")
-    badge = screen.paint_at(plan.verdicts[index].spot.center + Point { y: -7.0 })
+    (clue, plan.verdicts[index].spot.center)
+  })
+}
+
+// The verdicts that are painted.
+fn verdicts(screen: Screen, homes: Str) -> List<Text> {
+  wait(250ms)
+  verdict_centers(screen, homes).filter_map(((clue, center)) => {
+    badge = screen.paint_at(center + Point { y: -7.0 })
     if badge == broken { return "red {names(clue.cells())}" }
     if badge == kept { "tick {names(clue.cells())}" } else { none }
   })
@@ -204,4 +211,42 @@ test "another tab shows the red mark, on a phone, and its border can still be re
   expect saved(second).hints == 0
   expect ["C7=L", "B7=S"].all(label => second.legible().has(label))
   second.expect_uncovered(next_writing())
+}
+
+// Each verdict that's painted has its color on all four sides, and is clear of the others.
+fn expect_whole_verdicts(screen: Screen, homes: Str) {
+  var painted = List<Point>()
+  for (_, center) in verdict_centers(screen, homes) {
+    sides = [(0.0, -7.0), (7.0, 0.0), (0.0, 7.5), (-7.5, 0.0)].map(((x, y)) => {
+      screen.paint_at(center + Point { x, y })
+    })
+
+    if sides[0] != broken and sides[0] != kept { continue }
+    expect sides.all(paint => paint == sides[0])
+    expect painted.all(other => (other - center).length() >= 23.0)
+    painted.push(center)
+  }
+}
+
+test "a dispute and the border next to it each show a whole red mark" {
+  set_time_limit(120s)
+  screen = open_reef("lagoon-4", on_phone: each(true, false))
+  place(screen, "Lemon", "E4")
+  place(screen, "Garibaldi", "F2")
+  expect headline(screen.tab) == "That breaks 2 clues"
+  expect verdicts(screen, "E4 - F2").sorted() == ["red E4", "red F4 F3"]
+  expect_whole_verdicts(screen, "E4 - F2")
+}
+
+test "on a phone, a border that fits shows its tick among seven red marks" {
+  set_time_limit(120s)
+  screen = open_reef("channels-263", on_phone: true)
+  for (fish, name) in [("Lemon", "E7"), ("Sapphire", "E6"), ("Garibaldi", "D6"), ("Humbug", "C6")] {
+    place(screen, fish, name)
+  }
+
+  expect headline(screen.tab) == "That fits 1 of the 8 clues"
+  shown = verdicts(screen, "E7 E6 D6 C6")
+  expect shown.size == 8 and shown.filter(it => not it.starts_with("red")) == ["tick E7 E6"]
+  expect_whole_verdicts(screen, "E7 E6 D6 C6")
 }
