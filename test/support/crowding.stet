@@ -1,9 +1,10 @@
 // Crowds each cell that has a clue, and checks that everything in it can still be made out. It
 // samples points, and shares none of the arrangement's own geometry.
 import /site/src/draw/arrangement { Arrangement, Swimmer, arrange }
-import /site/src/draw/layout { Label, Point, cell_under }
+import /site/src/draw/layout { Label, Point, cell_under, center_of }
 import /site/src/draw/print { Print }
 import /site/src/draw/spots { Spot }
+import /site/src/draw/tokens { Token }
 import /site/src/lesson { Count, measuring_sides }
 import /site/src/rules/clues { Patch }
 import /site/src/rules/grid { Cell }
@@ -34,7 +35,7 @@ pub fn fault_in(board: Puzzle) -> Literal? {
     }
   }
 
-  fault_with_both_sides(board)
+  fault_with_both_sides(board) else fault_in_verdicts(board)
 }
 
 // A real measurement mixes one digit with two, which can be placed differently. It's tried with
@@ -52,6 +53,69 @@ fn fault_with_both_sides(board: Puzzle) -> Literal? {
   }
 
   none
+}
+
+// A fish moves the size or dispute in its cell, so this tries every set of those cells. It also
+// tries two fish in each pair of clues' cells that touch.
+fn fault_in_verdicts(board: Puzzle) -> Literal? {
+  var placings: List<List<Cell>> = [[]]
+  for clue in board.clues {
+    [cell] = clue.cells() else continue
+    placings += placings.filter(it => it.size < board.fish_count()).map(it => it + [cell])
+  }
+
+  cells = board.clues.flat_map(clue => clue.cells())
+  for at, cell in cells {
+    placings += cells[..at].filter(other => grid.touches(other, cell)).map(other => [other, cell])
+  }
+
+  for homes in placings {
+    if fault_with_fish_in(board, homes) is some(fault) { return fault }
+  }
+
+  none
+}
+
+// With fish in these cells, every verdict can be seen, and it's plain which clue it's for.
+pub fn fault_with_fish_in(board: Puzzle, homes: [Cell]) -> Literal? {
+  located = List.filled_by(homes.size, fish => Patch { fish, cell: homes[fish] })
+  for print in Print.all {
+    plan = arrange(board.clues, located, [], [], print, has_ticks: true)
+    if plan.verdicts.size != board.clues.size { return "a clue has no verdict" }
+    for at, verdict in plan.verdicts {
+      if fault_of_verdict(plan, at, verdict.spot) is some(fault) { return fault }
+    }
+
+    if fault_of(plan, located) is some(fault) { return fault }
+  }
+
+  none
+}
+
+fn fault_of_verdict(plan: Arrangement, at: Int, badge: Spot) -> Literal? {
+  // Each has an outline, which reaches one unit farther.
+  for other in plan.verdicts[..at] {
+    if distance(other.spot, badge.center) < badge.radius + 2.0 {
+      return "a verdict can cover another"
+    }
+  }
+
+  gaps = plan.tokens.map(token => distance_to_paint(token, badge.center))
+  if gaps[at] > 2.0 * badge.radius { return "a verdict can be far from its clue" }
+  if gaps.count(gap => gap <= gaps[at]) > 1 { return "a verdict can be nearer to another clue" }
+  none
+}
+
+// A border's fence runs 21 units each way along its edge, and is 16 thick.
+fn distance_to_paint(token: Token, point: Point) -> F64 {
+  var parts = token.body()
+  if token.clue.cells() is [near, far] {
+    across = center_of(far) - center_of(near)
+    along = Point { x: -across.y, y: across.x } / across.length()
+    parts += [-21.0, 21.0].map(reach => Spot { center: token.center + along * reach, radius: 8.0 })
+  }
+
+  parts.map(part => distance(part, point)).min() else panic("a clue has a body")
 }
 
 fn fault_of(plan: Arrangement, located: [Patch]) -> Literal? {
@@ -96,9 +160,12 @@ fn points_of(label: Label) -> List<Point> {
 }
 
 fn covers(spots: [Spot], points: [Point]) -> Bool {
-  spots.any(spot => points.any(point => {
-    (low, high) = (spot.center - spot.core, spot.center + spot.core)
-    gap = point - Point { x: point.x.clamp(low.x, high.x), y: point.y.clamp(low.y, high.y) }
-    gap.x * gap.x + gap.y * gap.y < spot.radius * spot.radius
-  }))
+  spots.any(spot => points.any(point => distance(spot, point) < 0.0))
+}
+
+// How far a point is outside a spot.
+fn distance(spot: Spot, point: Point) -> F64 {
+  (low, high) = (spot.center - spot.core, spot.center + spot.core)
+  gap = point - Point { x: point.x.clamp(low.x, high.x), y: point.y.clamp(low.y, high.y) }
+  (gap.x * gap.x + gap.y * gap.y).sqrt() - spot.radius
 }
