@@ -7,7 +7,7 @@ import ../rules/gardens { Fish }
 import ../rules/grid { Cell }
 import ./layout { Label, Point, center_of, polar }
 import ./print { Print }
-import ./spots { Obstacle, Spot, settle, spot_of }
+import ./spots { Fit, Obstacle, Spot, settle, spot_of }
 import ./tokens { Token }
 
 pub data Swimmer { fish: Fish, center: Point, size: F64 }
@@ -88,22 +88,56 @@ fn Arrangement.add_fish(edit self, home: Patch) {
   @swimmers.push(best)
 }
 
+// A tick or a cross goes to the upper right of its clue, if there's room.
+fn Arrangement.add_verdicts(edit self, broken: [Clue]) {
+  choices = @tokens.map(token => spots_beside(token, @tokens))
+
+  // Each gets a spot as if there were no fish, so that an audit can try every case in which one
+  // might find none. Then it makes way for the fish, and can always stay where it is.
+  var spots = List<Spot>()
+  for own in choices { spots.push(best_free(own, spots, [])) }
+  for at, own in choices {
+    spots.remove(at)
+    spots.insert(at, best_free(own, spots, @taken_by_fish()))
+  }
+
+  for at, token in @tokens {
+    @verdicts.push(Verdict { spot: spots[at], is_kept: not broken.has(token.clue) })
+  }
+}
+
 // The turns away from a verdict's usual direction that are tried, in twelfths of a circle.
 const detours = [0.0, 1.0, -1.0, 2.0, -2.0, 3.0, -3.0, 4.0, -4.0, 5.0, -5.0, 6.0]
 
-// A tick or a cross goes to the upper right of its clue, if there's room.
-fn Arrangement.add_verdicts(edit self, broken: [Clue]) {
-  @verdicts = @tokens.map(token => {
-    others = @tokens.filter(other => other.clue != token.clue)
-    obstacles = writing(token.labels()) + others.flat_map(taken_by) + @taken_by_fish()
-    choices = detours.map(turn => Spot {
-      center: token.center + polar((turn - 1.5) * pi / 6.0, token.print.between(28.3, 37.0)),
-      radius: 10.5,
-    })
+// The ways from a clue to its verdict, best first. Only a crowded clue needs the later ones, which
+// are between those turns, or farther out, or closer in.
+const bearings = [1.0, 1.1, 0.8].flat_map(share => [0.0, 0.5].flat_map(more => {
+  detours.map(turn => polar((turn + more - 1.5) * pi / 6.0, share))
+}))
 
-    spot = choices.min_by(it => it.harm(obstacles)) else panic("there are twelve choices")
-    Verdict { spot, is_kept: not broken.has(token.clue) }
-  })
+// A verdict keeps this far from other clues, if that covers nothing.
+const elbow_room = 15.0
+
+// Where a verdict can go without being taken for another clue's, and how bad each place is.
+fn spots_beside(token: Token, tokens: [Token]) -> List<Fit> {
+  others =
+    tokens.filter(it => it.clue != token.clue and (it.center - token.center).length() < 120.0)
+  obstacles = writing(token.labels()) + others.flat_map(taken_by)
+  bearings
+    .map(way => Spot { center: token.center + way * token.print.between(28.3, 37.0), radius: 10.5 })
+    .filter(
+      spot => token.gap(spot) < spot.radius and others.all(other => token.is_nearer(spot, other))
+    )
+    .map(spot => {
+      closeness = others.sum(other => max(0.0, elbow_room - other.gap(spot)))
+      Fit { spot, cost: spot.harm(obstacles) + closeness }
+    })
+}
+
+// The gap leaves room for both verdicts' outlines.
+fn best_free(choices: [Fit], taken: [Spot], fish: [Obstacle]) -> Spot {
+  free = choices.filter(it => taken.all(other => it.spot.gap(other) > 2.0))
+  free.min_by(it => it.cost + it.spot.harm(fish))?.spot else panic("every reef has been audited")
 }
 
 fn Arrangement.add_numbers(edit self, counts: [Count], print: Print) {

@@ -7,7 +7,7 @@ import ./layout { Point }
 import ./lettering { Lettering }
 import ./shapes { Pen, disc, ink, line, outline, placed, trace_spot }
 import ./spots { Spot }
-import ./tokens { Token }
+import ./tokens { Token, fence_radius, fence_reach }
 
 pub fn draw_clue(pen: Pen, token: Token) {
   match token.clue {
@@ -42,9 +42,9 @@ fn draw_border(pen: Pen, token: Token, owners: [Fish]) {
     inward = tab.center - token.center
     placed(pen, token.center, inward.angle(), () => {
       pen.begin_path()
-      pen.arc(0, -21, 8, -pi / 2.0, 0)
+      pen.arc(0, -fence_reach, fence_radius, -pi / 2.0, 0)
       pen.arc(inward.length(), 0, tab.radius, -pi / 2.0, pi / 2.0)
-      pen.arc(0, 21, 8, 0, pi / 2.0)
+      pen.arc(0, fence_reach, fence_radius, 0, pi / 2.0)
       pen.close_path()
       fill_token(pen, owners[side])
     })

@@ -11,18 +11,21 @@ pub fn spot_of(label: Label) -> Spot {
   Spot { center: label.center, radius: 1.0, core }
 }
 
-// How far the two reach into each other.
-fn Spot.overlap(self, other: Spot) -> F64 {
+// The room between the two, which is negative if they overlap.
+pub fn Spot.gap(self, other: Spot) -> F64 {
   across = (@center.x - other.center.x).abs() - @core.x - other.core.x
   down = (@center.y - other.center.y).abs() - @core.y - other.core.y
-  gap = if min(across, down) > 0.0 {
+  between_cores = if min(across, down) > 0.0 {
     (across * across + down * down).sqrt()
   } else {
     max(across, down)
   }
 
-  max(0.0, @radius + other.radius - gap)
+  between_cores - (@radius + other.radius)
 }
+
+// How far the two reach into each other.
+fn Spot.overlap(self, other: Spot) -> F64 { max(0.0, -@gap(other)) }
 
 // How far it sticks out of the cell whose center is `middle`.
 fn Spot.spill(self, middle: Point) -> F64 {

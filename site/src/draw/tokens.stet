@@ -1,4 +1,5 @@
 // A clue's shape, and where its letters go.
+import math { pi }
 import ../rules/clues { Clue }
 import ../rules/gardens { Fish }
 import ../rules/grid { Cell }
@@ -6,6 +7,10 @@ import ../species { initial_of }
 import ./layout { Label, Point, center_of, polar }
 import ./print { Print }
 import ./spots { Spot }
+
+// From the middle of a border to each round end of its fence, and how thick that is.
+pub const fence_reach = 21.0
+pub const fence_radius = 8.0
 
 // A clue as it's drawn.
 pub data Token { clue: Clue, center: Point, print: Print }
@@ -26,6 +31,23 @@ pub fn Token.body(self) -> List<Spot> {
     :dispute(_, _, _) => [@rounded(@print.between(23.0, 20.0), @print.between(0.0, 11.0), 0.0)]
     :garden(_, _) => [@rounded(9.0, @print.between(11.0, 9.5), @print.between(12.0, 16.0))]
   }
+}
+
+// Whether a mark is plainly nearer to this clue than to another, by their middles and their edges.
+pub fn Token.is_nearer(self, mark: Spot, other: Token) -> Bool {
+  (mark.center - @center).length() < (mark.center - other.center).length()
+    and @gap(mark) + 4.0 < other.gap(mark)
+}
+
+// A border's edge includes the ends of its fence.
+pub fn Token.gap(self, mark: Spot) -> F64 {
+  var parts = @body()
+  if @clue is :border(_, _) {
+    along = polar((parts[0].center - @center).angle() + pi / 2.0, fence_reach)
+    parts += [@center + along, @center - along].map(center => Spot { center, radius: fence_radius })
+  }
+
+  parts.map(part => part.gap(mark)).min() else panic("a clue has a body")
 }
 
 pub fn Token.labels(self) -> List<Label> {
