@@ -107,6 +107,7 @@ test "what the first release saved still means the same" {
   tab.store(:local, "logbook", first_release_save)
   tab.visit("/")
   expect darkened(tab) == "B2 E7" and cards(tab) == ["27 homes left", "placed"]
+  expect not tab.is_visible("Some of your saved progress couldn’t be read.")
   tab.click("Tide pool 2")
   expect tab.is_visible("Channels 1, solved")
   expect tab.is_visible("Coral maze 7, solved without hints")

@@ -242,6 +242,51 @@ test "a tab that's open when the save is damaged says so, and keeps what it had 
   expect cards(tab)[0] == "29 homes left" and tab.stored(:local, "logbook.unread") == "not json"
 }
 
+// Tide pool 1 has a star, and Tide pool 3 has D1 crossed out for Lemon.
+const a_star_and_a_cross = `{"last":"pool-3","entries":{`
+  + `"pool-1":{"notes":{"crossed":[],"placed":[{"fish":0,"cell":47},{"fish":1,"cell":38}]},`
+  + `"hints":0,"standing":"unaided"},`
+  + `"pool-3":{"notes":{"crossed":[{"fish":0,"cell":33}],"placed":[]},"hints":0,"standing":"started"}}}`
+
+fn standing_of_pool_1(tab: BrowserTab) -> Text {
+  tab.click("Tide pool 3")
+  label = tab.name_of(css("dialog a[href$=pool-1]"))
+  tab.press("escape")
+  label.replace("Tide pool 1, ", "")
+}
+
+test "a damaged name for the entries gets the notice, and costs no reef" {
+  set_time_limit(120s)
+  tab = open_tab("/?reef=pool-1")
+  solve(tab)
+  tab.visit("/?reef=pool-3")
+  sweep(tab, "D1")
+  expect tab.stored(:local, "logbook") == a_star_and_a_cross
+  damaged = a_star_and_a_cross.replace("entries", "entrias")
+  tab.store(:local, "logbook", damaged, is_heard: false)
+  tab.reload()
+  expect tab.is_visible(notice) and cards(tab)[0] == "30 homes left"
+  expect standing_of_pool_1(tab) == "solved without hints"
+  sweep(tab, "D2")
+  tab.reload()
+  expect not tab.is_visible(notice) and cards(tab)[0] == "29 homes left"
+  expect standing_of_pool_1(tab) == "solved without hints"
+  expect tab.stored(:local, "logbook.unread") == damaged
+}
+
+test "a damaged name in an entry, or a damaged code, gets the notice and costs just that reef" {
+  set_time_limit(120s)
+  (right, wrong, standing, homes) = each(
+    (`"standing":"unaided"`, `"standinh":"unaided"`, "not started", 30),
+    (`"pool-1"`, `"poom-1"`, "not started", 30),
+    (`"pool-3":{"notes"`, `"pool-3":{"notez"`, "solved without hints", 31),
+  )
+
+  tab = open_with(a_star_and_a_cross.replace(right, wrong))
+  expect tab.is_visible(notice) and cards(tab)[0] == "{homes} homes left"
+  expect standing_of_pool_1(tab) == standing
+}
+
 const not_saved = "Your changes couldn't be saved on this device."
 
 test "a tab whose save failed saves again once there's room, beside another tab's reef" {
