@@ -1,14 +1,24 @@
-// Reads what it can of a save that can't be read whole.
+// Reads a save, or what it can of one that's damaged.
 import json { Json, RawJson }
 import ./logbook { Entry, Logbook }
 import ./rules/depths { Dive }
+
+pub data Reading { text: Text? = none, book: Logbook = Logbook {}, is_damaged: Bool = false }
+
+pub fn reading_of(stored: Text?, known: Logbook) -> Reading {
+  text = stored else return Reading {}
+  match json.try_decode<Logbook>(text) {
+    some(whole) => Reading { text, book: whole }
+    none => Reading { text, book: salvaged(text, known: known), is_damaged: true }
+  }
+}
 
 // The two halves of a Logbook, so that either can be read without the other.
 data Bookmark is Json { last: Text }
 data Pages is Json { entries: Map<Text, RawJson> }
 
 // What can't be read is taken from `known`, which is the save as this tab last saw it.
-pub fn salvaged(save: Str, known: Logbook = Logbook {}) -> Logbook {
+fn salvaged(save: Str, known: Logbook = Logbook {}) -> Logbook {
   // What becomes of a reef's entry depends on no other entry's text.
   spec texts = entry_texts(save)
   claim every code, text in texts {

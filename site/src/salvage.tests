@@ -33,3 +33,79 @@ test "a bad entry doesn't lose the reef that was last played, nor that an entry"
 }
 
 expect salvaged("not json") == Logbook {}
+
+fn book_of(played: [(Dive, Entry)], last: Dive) -> Logbook {
+  Logbook { last: last.code(), entries: Map.of(played, ((dive, entry)) => (dive.code(), entry)) }
+}
+
+test "whatever the page writes is read whole" (played: List<(Dive, Entry)>, last: Dive?) {
+  // A first hint is saved before any reef has been recorded as the last.
+  book = Logbook { ..book_of(played, Dive {}), last: last?.code() else "" }
+  reading = reading_of(json.encode(book), Logbook {})
+  expect reading.book == book and not reading.is_damaged
+}
+
+// None of these turns a word of the save into another that the page writes.
+type Slip = wrong_letter | lost_letter | extra_letter | capital | padded_number | signed_number
+
+fn misspelled(word: Str, slip: Slip) -> Text {
+  match slip {
+    :wrong_letter => "{word[..word.size - 1]}z"
+    :lost_letter => word[1..]
+    :extra_letter => "{word} "
+    :capital => word.upper_ascii()
+    :padded_number => if word.has('-') { word.replace("-", "-0") } else { "{word}0" }
+    :signed_number => if word.has('-') { word.replace("-", "-+") } else { "+{word}" }
+  }
+}
+
+test "any word that's misspelled is noticed, and costs only the entry that it's in" (
+  played: [(Dive, Entry); 3],
+  last: Dive,
+  slip: Slip,
+) {
+  book = book_of(played, last)
+
+  // Every second piece is a word that was in quotes.
+  pieces = json.encode(book).split('"').list().map(piece => "{piece}")
+  var inside: Text? = none
+  for at in 1..pieces.size by 2 {
+    if book.entries.has(pieces[at]) and pieces[at + 1].starts_with(":") { inside = pieces[at] }
+    var damaged = copy pieces, spared = copy book.entries
+    damaged[at] = misspelled(pieces[at], slip)
+    spared.retain((code, _) => code != inside)
+    reading = reading_of(damaged.join(`"`), Logbook {})
+    expect reading.is_damaged and reading.book.entries == spared
+
+    // What's saved next is sound.
+    expect not reading_of(json.encode(reading.book), Logbook {}).is_damaged
+  }
+}
+
+test "a name that's added anywhere is noticed, and costs only the entry that it's in" (
+  entries: [Entry; 2],
+  name: Text,
+) {
+  save = json.encode(book_of([(Dive {}, entries[0]), (Dive { number: 2 }, entries[1])], Dive {}))
+  starts =
+    ["pool-1", "pool-2"].map(code => save.find_bytes(`"` + code + `":`) else panic("it's there"))
+  for at, byte in save.bytes {
+    if byte != '{' { continue }
+    damaged = "{save[..=at]}{json.quote("x{name}")}:\{},{save[at + 1..]}"
+    reading = reading_of(damaged, Logbook {})
+    expect reading.is_damaged
+    expect reading.book.entries.values()
+      == if at > starts[1] {
+        entries[..1]
+      } else if at > starts[0] {
+        entries[1..]
+      } else {
+        entries[..]
+      }
+  }
+}
+
+test "a name that's left out isn't damage" {
+  save = each(`{}`, `{"last":"pool-1"}`, `{"entries":{"pool-1":{},"pool-2":{"notes":{}}}}`)
+  expect not reading_of(save, Logbook {}).is_damaged
+}

@@ -1,9 +1,8 @@
 // Keeps the logbook in the browser, where other tabs save it too.
-import json
 import storage
 import widgets/toasts
 import ./logbook { Logbook }
-import ./salvage { salvaged }
+import ./salvage { Reading, reading_of }
 
 pub const save_key = "logbook"
 
@@ -11,21 +10,11 @@ pub const save_key = "logbook"
 // to write. It tells the player of a failure, and copies what it can't read to "logbook.unread".
 live slot = storage.slot(save_key, Logbook {})
 
-data Reading { text: Text? = none, book: Logbook = Logbook {}, is_damaged: Bool = false }
-
 // The save as this tab last read or wrote it.
 var seen = reading_of(Storage.get(:local, save_key), Logbook {})
 
 // That save, with any changes that couldn't be written yet.
 pub var book = @seen.book
-
-fn reading_of(stored: Text?, known: Logbook) -> Reading {
-  text = stored else return Reading {}
-  match json.try_decode<Logbook>(text) {
-    some(whole) => Reading { text, book: whole }
-    none => Reading { text, book: salvaged(text, known: known), is_damaged: true }
-  }
-}
 
 task check_first_reading { report_damage() }
 
