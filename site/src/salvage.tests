@@ -105,6 +105,17 @@ test "a name that's added anywhere is noticed, and costs only the entry that it'
   }
 }
 
+test "entries are kept from under a damaged name, even beside the right one" {
+  save = `{"entries":{"pool-1":{"hints":1}},"entrias":{"pool-1":{"hints":22},"pool-2":{"hints":3}}}`
+  expect reading_of(save, Logbook {}).book.entries.values().map(it => it.hints) == [1, 3]
+}
+
+test "a code that's changed to one that the save already has is noticed" {
+  save = `{"entries":{"pool-1":{"standing":"unaided"},"pool-1":{}}}`
+  reading = reading_of(save, Logbook {})
+  expect reading.is_damaged and reading.book.entry(Dive {}).standing == :unaided
+}
+
 test "a name that's left out isn't damage" {
   save = each(`{}`, `{"last":"pool-1"}`, `{"entries":{"pool-1":{},"pool-2":{"notes":{}}}}`)
   expect not reading_of(save, Logbook {}).is_damaged

@@ -2,13 +2,13 @@
 import storage
 import widgets/toasts
 import ./logbook { Logbook }
-import ./salvage { Reading, reading_of }
+import ./salvage { Reading, read_whole, reading_of }
 
 pub const save_key = "logbook"
 
 // A slot reads all of a save or none, and stops reading once a write has failed. So it's only used
 // to write. It tells the player of a failure, and copies what it can't read to "logbook.unread".
-live slot = storage.slot(save_key, Logbook {})
+live slot = storage.slot(save_key, Logbook {}, from_text: read_whole)
 
 // The save as this tab last read or wrote it.
 var seen = reading_of(Storage.get(:local, save_key), Logbook {})

@@ -231,15 +231,17 @@ test "whatever is wrong with an entry, the next save keeps those on both sides, 
 }
 
 test "a tab that's open when the save is damaged says so, and keeps what it had read" {
+  set_time_limit(120s)
+  damaged = each("not json", `{"entries":{"pool-1":{"notez":{}}}}`)
   tab = open_tab("/")
   tab.set_storage_full(each(false, true))
   sweep(tab, "C1")
   tab.set_storage_full(false)
-  tab.store(:local, "logbook", "not json", is_heard: each(true, false))
+  tab.store(:local, "logbook", damaged, is_heard: each(true, false))
   sweep(tab, "C2")
   expect tab.is_visible(notice)
   tab.reload()
-  expect cards(tab)[0] == "29 homes left" and tab.stored(:local, "logbook.unread") == "not json"
+  expect cards(tab)[0] == "29 homes left" and tab.stored(:local, "logbook.unread") == damaged
 }
 
 // Tide pool 1 has a star, and Tide pool 3 has D1 crossed out for Lemon.
