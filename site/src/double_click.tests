@@ -2,7 +2,9 @@
 import test_tabs { BrowserTab, css, wait }
 import ./canvas { open_reef }
 import ./diver { cards }
+import ./draw/layout { center_of }
 import ./rules/depths { Depth, Dive }
+import ./rules/sketches { at, cells }
 
 with test_tabs
 
@@ -60,4 +62,94 @@ test "on a phone, a double tap on any listed reef adds no mark and counts no hin
     expect tab.address() == "/?reef={dive.code()}" and tab.stored(:local, "logbook") is none
     wait(600ms)
   }
+}
+
+type Hand = mouse | finger
+
+fn press_at(tab: BrowserTab, hand: Hand, x: F64, y: F64) {
+  if hand == :finger { return tap_at(tab, x, y) }
+  box = tab.bounding_box(on_top)
+  tab.point_at(on_top, x - box.x, y - box.y)
+  tab.pointer_down()
+  tab.pointer_up()
+}
+
+// All that a press could change. The reef's cursor only follows the pointer, so it's left out.
+fn state_of(tab: BrowserTab) -> List<Text> {
+  tab.texts(css("main > header, aside, dialog, #origins, [aria-pressed=true]"))
+    + [tab.address(), tab.stored(:local, "logbook") else ""]
+}
+
+// Every control can be used here, and the Pencil is in hand.
+fn open_busy_reef(on_phone: Bool = false) -> BrowserTab {
+  screen = open_reef("pool-1", on_phone: on_phone)
+  screen.tab.set_frame_rate(1)
+  for name in ["A1", "A2"] { screen.click(at(name)) }
+  screen.tab.click("Undo")
+  screen.measure("E5")
+  for control in ["Both sides", "Or more", "Pencil"] { screen.tab.click(control) }
+  screen.tab
+}
+
+fn expect_double_press_only_closes(tab: BrowserTab, hand: Hand, x: F64, y: F64, before: [Text]) {
+  press_at(tab, hand, x, y)
+  expect tab.count(css("dialog")) == 0
+  wait(200ms)
+  press_at(tab, hand, x + 2.0, y)
+  expect state_of(tab) == before
+  wait(600ms)
+}
+
+test "a double click or tap outside a dialog does nothing to whatever is there" {
+  set_time_limit(5m)
+  (tab, hand) = (open_busy_reef(), each(Hand.all))
+  before = state_of(tab)
+  for box in tab.bounding_boxes(css("#reef, button, input")) {
+    tab.click("Tide pool 1")
+
+    // The dialog covers the middle of the reef.
+    x = box.x + if box.x < 100.0 { 200.0 } else { box.width * 0.7 }
+    expect_double_press_only_closes(tab, hand, x, box.y + box.height / 2.0, before)
+  }
+}
+
+test "a double click or tap on a dialog's own way out does nothing to the page" {
+  set_time_limit(5m)
+  hand = each(Hand.all)
+  tab = open_busy_reef(on_phone: hand == :finger)
+  before = state_of(tab)
+  for (opener, closer) in [
+    ("Tide pool 1", "Close"),
+    ("Tide pool 1", "Tide pool 1, in progress"),
+    ("How to play", "Close"),
+  ] {
+    tab.click(opener)
+    (x, y) = middle_of(tab, closer)
+    expect_double_press_only_closes(tab, hand, x, y, before)
+  }
+
+  tab.click("Tide pool 1")
+  (x, y) = middle_of(tab, "A random Lagoon")
+  for _ in 0..2 { press_at(tab, hand, x, y) }
+  expect cards(tab).size == 3 and tab.is_disabled("Undo")
+}
+
+test "a press somewhere else counts at once, and so does one after Escape" {
+  set_time_limit(120s)
+  (screen, hand) = (open_reef("pool-1"), each(Hand.all))
+  (tab, reef) = (screen.tab, screen.tab.bounding_box(css("#reef")))
+  [c1, c2] = cells("C1 C2").map(cell => screen.camera.to_pixels(center_of(cell)))
+    else panic("there are two cells")
+  tab.click("How to play")
+  press_at(tab, hand, reef.x + c1.x, reef.y + c1.y)
+  press_at(tab, hand, reef.x + c2.x, reef.y + c2.y)
+  expect cards(tab)[0] == "30 homes left"
+  tab.click("How to play")
+  tab.press("escape")
+  press_at(tab, hand, reef.x + c1.x, reef.y + c1.y)
+  expect cards(tab)[0] == "29 homes left"
+
+  // Away from a dialog, both halves of a double click count.
+  for _ in 0..2 { press_at(tab, hand, reef.x + c2.x, reef.y + c2.y) }
+  expect cards(tab)[0] == "29 homes left"
 }
