@@ -4,6 +4,7 @@ import widgets/toasts { ToastList }
 import widgets/tooltips { Tooltips }
 import ./backdrop { Backdrop }
 import ./chart { Chart }
+import ./double_click
 import ./draw/lettering { CanvasLettering, Lettering }
 import ./game
 import ./guide { Guide, Legend }
@@ -19,7 +20,13 @@ view Page() {
   var shows_chart = false
   var shows_guide = false
 
-  <main class="game dark" on.keydown={keyboard.press_anywhere(event)}>
+  <main
+    class="game dark"
+    on.mount={double_click.guard_controls()}
+    on.pointerdown={double_click.press_anywhere(event)}
+    on.pointerup={double_click.release_anywhere(event)}
+    on.keydown={keyboard.press_anywhere(event)}
+  >
     <Backdrop/>
     <header>
       <h1>"Damselfish " <em>"Garden Borders"</em></h1>

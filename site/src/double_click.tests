@@ -92,12 +92,13 @@ fn open_busy_reef(on_phone: Bool = false) -> BrowserTab {
 }
 
 fn expect_double_press_only_closes(tab: BrowserTab, hand: Hand, x: F64, y: F64, before: [Text]) {
+  // Otherwise this could be the second half of an earlier press.
+  wait(600ms)
   press_at(tab, hand, x, y)
   expect tab.count(css("dialog")) == 0
   wait(200ms)
   press_at(tab, hand, x + 2.0, y)
   expect state_of(tab) == before
-  wait(600ms)
 }
 
 test "a double click or tap outside a dialog does nothing to whatever is there" {
@@ -105,7 +106,7 @@ test "a double click or tap outside a dialog does nothing to whatever is there" 
   (tab, hand) = (open_busy_reef(), each(Hand.all))
   before = state_of(tab)
   for box in tab.bounding_boxes(css("#reef, button, input")) {
-    tab.click("Tide pool 1")
+    tab.press_in("Tide pool 1", "enter")
 
     // The dialog covers the middle of the reef.
     x = box.x + if box.x < 100.0 { 200.0 } else { box.width * 0.7 }
@@ -123,12 +124,13 @@ test "a double click or tap on a dialog's own way out does nothing to the page" 
     ("Tide pool 1", "Tide pool 1, in progress"),
     ("How to play", "Close"),
   ] {
-    tab.click(opener)
+    tab.press_in(opener, "enter")
     (x, y) = middle_of(tab, closer)
     expect_double_press_only_closes(tab, hand, x, y, before)
   }
 
-  tab.click("Tide pool 1")
+  tab.press_in("Tide pool 1", "enter")
+  wait(600ms)
   (x, y) = middle_of(tab, "A random Lagoon")
   for _ in 0..2 { press_at(tab, hand, x, y) }
   expect cards(tab).size == 3 and tab.is_disabled("Undo")

@@ -1,4 +1,5 @@
 // Turns a mouse, a pen or a finger on the canvas into strokes. The keyboard shares its cursor.
+import ./double_click { is_second_half }
 import ./draw/layout { Camera, Point, cell_under, cells_along }
 import ./game
 import ./rules/grid { Cell }
@@ -28,7 +29,7 @@ fn tool_for(event: PointerEvent) -> Tool? {
 }
 
 pub fn press(event: PointerEvent) {
-  if is_another_finger(event) { return }
+  if is_another_finger(event) or is_second_half(event) { return }
   tool = tool_for(event) else return
   @held = Press { id: event.id, at: point_of(event), tool }
   move(event)
