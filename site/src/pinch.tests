@@ -1,0 +1,73 @@
+// A pinch only zooms.
+import test_tabs { css, wait }
+import ./canvas { Screen, UnpaintedLettering, next_writing, open_reef }
+import ./diver { advice, cards, group, headline, select }
+import ./draw/layout { Point, center_of }
+import ./draw/lettering { Lettering }
+import ./rules/sketches { at, cells }
+import ./species { name_of }
+
+with test_tabs, Lettering = UnpaintedLettering {}
+
+const reef = css("#reef")
+
+fn pixel_of(screen: Screen, name: Str) -> Point { screen.camera.to_pixels(center_of(at(name))) }
+
+fn land(screen: Screen, finger: Int, pixel: Point) {
+  screen.tab.finger_down(reef, pixel.x, pixel.y, finger: finger)
+}
+
+fn slide(screen: Screen, finger: Int, pixel: Point) {
+  screen.tab.finger_move(reef, pixel.x, pixel.y, finger: finger)
+}
+
+fn pinch(screen: Screen, name: Str) {
+  first = pixel_of(screen, name)
+  land(screen, 1, first)
+  land(screen, 2, first + Point { x: 30.0, y: 30.0 })
+  slide(screen, 2, first + Point { x: 90.0, y: 90.0 })
+  slide(screen, 1, first - Point { x: 20.0, y: 20.0 })
+  for finger in [1, 2] { screen.tab.finger_up(finger: finger) }
+}
+
+// A point of each cell that shows if it's red, pale or crossed out, and whether a ripple is there.
+fn tints(screen: Screen) -> List<test_tabs.TestColor> {
+  screen.board.reef.water.map(
+    cell => screen.paint_at(center_of(cell) + Point { x: -27.0, y: -16.0 })
+  )
+}
+
+test "pinching to read a hint keeps it, and counts no second one" {
+  set_time_limit(5m)
+  screen = open_reef("maze-77", on_phone: true)
+  tab = screen.tab
+  tab.tap("Hint")
+  before = (next_writing(), tints(screen), advice(tab))
+  pinch(screen, "C5")
+  expect headline(tab) == "60 homes ruled out for Humbug" and cards(tab)[3] == "5 homes left"
+  expect (next_writing(), tints(screen), advice(tab)) == before
+  tab.click("Place")
+  for fish, home in cells("C5 C9 I11 D11 I9") {
+    select(tab, name_of(fish))
+    screen.click(home)
+  }
+
+  expect advice(tab).starts_with("You found them with 1 hint.")
+}
+
+test "a pinch keeps both sides and the group, and then a tap moves the center" {
+  set_time_limit(120s)
+  screen = open_reef("maze-77", on_phone: true)
+  tab = screen.tab
+  screen.measure("C7")
+  for control in ["Both sides", "Nearer"] { tab.tap(control) }
+  before = next_writing()
+  pinch(screen, "C5")
+  expect tab.texts(css("#origins"))
+    == ["Measuring from Lemon’s side in C7 and Sapphire’s side in B7."]
+  expect group(tab).starts_with("50 homes for Lemon, nearer to Lemon’s side")
+  expect next_writing() == before
+  land(screen, 1, pixel_of(screen, "C5"))
+  tab.finger_up()
+  expect tab.texts(css("#origins")) == ["Measuring from the center in C5."] and group(tab) == ""
+}
