@@ -24,9 +24,9 @@ fn slide(screen: Screen, finger: Int, pixel: Point) {
 fn pinch(screen: Screen, name: Str) {
   first = pixel_of(screen, name)
   land(screen, 1, first)
-  land(screen, 2, first + Point { x: 30.0, y: 30.0 })
-  slide(screen, 2, first + Point { x: 90.0, y: 90.0 })
-  slide(screen, 1, first - Point { x: 20.0, y: 20.0 })
+  land(screen, 2, first + Point { x: -30.0, y: 30.0 })
+  slide(screen, 2, first + Point { x: -80.0, y: 80.0 })
+  slide(screen, 1, first + Point { x: 20.0, y: -20.0 })
   for finger in [1, 2] { screen.tab.finger_up(finger: finger) }
 }
 
@@ -70,4 +70,85 @@ test "a pinch keeps both sides and the group, and then a tap moves the center" {
   land(screen, 1, pixel_of(screen, "C5"))
   tab.finger_up()
   expect tab.texts(css("#origins")) == ["Measuring from the center in C5."] and group(tab) == ""
+}
+
+type Grip = spread | after_a_drag | too_small | second_off_the_reef | first_off_the_reef | renewed
+
+// The browser only takes over for some of these, so for the rest the page has to notice.
+fn pinch_with(screen: Screen, grip: Grip, name: Str) {
+  (tab, first, second) = (screen.tab, pixel_of(screen, name), pixel_of(screen, "B4"))
+  if grip == :spread { return pinch(screen, name) }
+  if grip == :first_off_the_reef { tab.finger_down(css("h1"), 5.0, 5.0, finger: 2) }
+  land(screen, 1, first)
+  if grip == :after_a_drag { slide(screen, 1, pixel_of(screen, "E6")) }
+  match grip {
+    :second_off_the_reef => tab.finger_down(css("aside"), 1.0, 1.0, finger: 2)
+    :first_off_the_reef => {}
+    else => land(screen, 2, second)
+  }
+
+  if grip == :renewed {
+    tab.finger_up()
+    land(screen, 1, first)
+  }
+
+  if grip is :after_a_drag | :renewed { slide(screen, 1, first + Point { x: -60.0 }) }
+  for finger in [2, 1] { tab.finger_up(finger: finger) }
+}
+
+test "however two fingers come down, with any tool, all is as it was before" {
+  set_time_limit(5m)
+  (tool, is_hinting) = (each("Pencil", "Place", "Measure"), each(true, false))
+  screen = open_reef("pool-1", on_phone: true)
+  tab = screen.tab
+  screen.click(at("C3"))
+  for key in ["2", "f"] { tab.press(key) }
+  for name in ["F7", "F6"] { screen.click(at(name)) }
+  screen.measure("E5")
+  for key in ["ctrl+z", "1", "b", "g"] { tab.press(key) }
+  tab.click(tool)
+  if is_hinting { tab.click("Hint") }
+  before = (tab.screen(), tab.stored(:local, "logbook"), next_writing())
+  for grip in Grip.all {
+    // These have a fish and a cross.
+    for name in ["F7", "C3"] {
+      pinch_with(screen, grip, name)
+      expect (tab.screen(), tab.stored(:local, "logbook")) == (before.0, before.1)
+    }
+
+    expect next_writing() == before.2
+  }
+}
+
+test "rings that were being read don't spread again after a pinch" {
+  set_time_limit(120s)
+  screen = open_reef("pool-1", on_phone: true)
+  screen.tab.set_reduced_motion(false)
+  if each(true, false) { screen.tab.tap("Hint") } else { screen.measure("E5") }
+  wait(3s)
+  before = next_writing()
+  first = pixel_of(screen, "C3")
+  land(screen, 1, first)
+  wait(500ms)
+  land(screen, 2, first + Point { x: 30.0 })
+  slide(screen, 2, first + Point { x: 90.0 })
+  for finger in [1, 2] { screen.tab.finger_up(finger: finger) }
+  expect next_writing() == before
+}
+
+test "a tap puts a hint away for good, and so do another tab's marks during a pinch" {
+  set_time_limit(120s)
+  screen = open_reef("pool-1", on_phone: true)
+  tab = screen.tab
+  tab.tap("Hint")
+  land(screen, 1, pixel_of(screen, "C3"))
+  if each(true, false) {
+    tab.finger_up()
+    pinch(screen, "C3")
+  } else {
+    tab.store(:local, "logbook", `{}`)
+    tab.cancel_touch()
+  }
+
+  expect headline(tab) == "Where can’t Lemon live?"
 }
