@@ -1,4 +1,4 @@
-// Audits all 39,996 reefs, in some ten minutes: stet build slow/every_reef.stet && tmp/every_reef
+// Audits all 39,996 reefs, in some 20 minutes: stet build slow/every_reef.stet && tmp/every_reef
 import /site/src/rules/depths { Depth, last_number }
 import /test/support/audit
 

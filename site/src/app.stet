@@ -10,6 +10,7 @@ import ./game
 import ./guide { Guide, Legend }
 import ./keyboard
 import ./panel { Panel }
+import ./pointer
 import ./stage { Stage }
 
 with Lettering = CanvasLettering {}
@@ -23,7 +24,10 @@ view Page() {
   <main
     class="game dark"
     on.mount={double_click.guard_controls()}
-    on.pointerdown={double_click.press_anywhere(event)}
+    on.pointerdown={
+      double_click.press_anywhere(event)
+      pointer.press_anywhere(event)
+    }
     on.pointerup={double_click.release_anywhere(event)}
     on.keydown={keyboard.press_anywhere(event)}
   >

@@ -29,6 +29,11 @@ var marks = @book.entry(@dive).notes
 var history = History<Notes>.new()
 var current_stroke: Stroke? = none
 
+// What the player was reading when the reef was pressed, for as long as that may be called off.
+var before_press: (Hint?, Measurement?)? = none
+
+pub live is_pressed = @before_press is not none
+
 pub live puzzle = generate(@dive)
 
 // The notes as they're shown, which includes a stroke that isn't finished.
@@ -119,6 +124,7 @@ pub fn pick_up(next: Tool) {
 pub fn touch(cell: Cell, using: Tool) {
   if @current_stroke is none { refresh() }
   if @is_solved or not @puzzle.reef.water.has(cell) { return }
+  if @before_press is none { @before_press = (@hint, @measured) }
   @hint = none
   if using == :measure {
     if @measured?.center != cell { @measured = Measurement(@puzzle.clues, cell) }
@@ -130,11 +136,25 @@ pub fn touch(cell: Cell, using: Tool) {
 }
 
 pub fn end_stroke() {
+  @before_press = none
   going = @current_stroke else return
   change_to(going.finished())
 }
 
-pub fn cancel_stroke() { @current_stroke = none }
+fn cancel_stroke() {
+  @before_press = none
+  @current_stroke = none
+}
+
+// Leaves everything as it was before the reef was pressed.
+pub fn call_off_press() {
+  if @before_press is some((was_hinted, was_measured)) {
+    @hint = was_hinted
+    @measured = was_measured
+  }
+
+  cancel_stroke()
+}
 
 pub fn next_border() {
   if edit @measured is some(it) { it.next_border() }

@@ -1,11 +1,13 @@
 // Turns a mouse, a pen or a finger on the canvas into strokes. The keyboard shares its cursor.
+import browser
 import ./double_click { is_second_half }
 import ./draw/layout { Camera, Point, cell_under, cells_along }
 import ./game
 import ./rules/grid { Cell }
 import ./stroke { Tool }
 
-data Press { id: Int, at: Point, tool: Tool }
+// Once a press is a pinch, it's called off as soon as either finger moves or lifts.
+data Press { id: Int, at: Point, tool: Tool, is_pinch: Bool = false }
 
 pub var cursor: Cell? = none
 
@@ -19,6 +21,16 @@ fn point_of(event: PointerEvent) -> Point {
 
 fn is_another_finger(event: PointerEvent) -> Bool { @held is some(first) and first.id != event.id }
 
+// Another finger was already on the screen, whether on the reef or off it.
+fn is_second_finger(event: PointerEvent) -> Bool {
+  event.touch and browser.event_of(event.handle)?.as<browser.PointerEvent>()?.is_primary == false
+}
+
+// The browser doesn't take over every pinch, and so doesn't always cancel its first finger.
+pub fn press_anywhere(event: PointerEvent) {
+  if is_second_finger(event) and edit @held is some(first) { first.is_pinch = true }
+}
+
 // The right button places a fish, whichever tool is in hand.
 fn tool_for(event: PointerEvent) -> Tool? {
   match event.button {
@@ -29,13 +41,14 @@ fn tool_for(event: PointerEvent) -> Tool? {
 }
 
 pub fn press(event: PointerEvent) {
-  if is_another_finger(event) or is_second_half(event) { return }
+  if is_another_finger(event) or is_second_finger(event) or is_second_half(event) { return }
   tool = tool_for(event) else return
   @held = Press { id: event.id, at: point_of(event), tool }
   move(event)
 }
 
 pub fn move(event: PointerEvent) {
+  if @held?.is_pinch == true { call_off() }
   if is_another_finger(event) { return }
   point = point_of(event)
   @cursor = cell_under(game.dive.depth, point)
@@ -49,14 +62,18 @@ pub fn release(event: PointerEvent) {
 }
 
 pub fn let_go() {
+  if @held?.is_pinch == true { return call_off() }
   @held = none
   game.end_stroke()
 }
 
 pub fn cancel(event: PointerEvent) {
-  if is_another_finger(event) { return }
+  if not is_another_finger(event) { call_off() }
+}
+
+fn call_off() {
   @held = none
-  game.cancel_stroke()
+  game.call_off_press()
 }
 
 pub fn leave() { @cursor = none }

@@ -9,6 +9,7 @@ import ./draw/scenery { draw_scenery }
 import ./draw/shapes { Pen, clear }
 import ./game
 import ./keyboard
+import ./lesson { Lesson }
 import ./narration { Narration }
 import ./pointer
 import ./raids { raids_on }
@@ -46,10 +47,13 @@ const still_seconds = 11.5
 // The time of the first frame that showed the current rings, or the finished reef.
 var began_at: F64? = none
 
+// The rings that showed before the reef was pressed, and when they began. A pinch brings them back.
+var at_rest: (Lesson, F64)? = none
+
 task rewind {
   restart on game.overlay, game.is_celebrating, game.dive
 
-  @began_at = none
+  @began_at = if @at_rest is some((rings, start)) and game.overlay == rings { start } else { none }
 }
 
 pub view Stage() {
@@ -98,6 +102,7 @@ fn animate(canvas: HTMLCanvasElement) {
     seconds = await Window.next_frame() / 1000.0
     start = @began_at else seconds
     @began_at = start
+    if not game.is_pressed { @at_rest = game.overlay.map(rings => (rings, start)) }
     @print = Print.at_scale(Camera.fitting(game.dive.depth, css_size(canvas)).scale)
     wipe(pen)
     if prefers_stillness() {
