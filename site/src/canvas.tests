@@ -469,6 +469,27 @@ test "on a finished maze, each of the five owners leaves home for a chase, and c
   for states in seen { expect states.starts_with("home away home") }
 }
 
+fn Screen.fish_at_home(self) -> List<Bool> {
+  wait(250ms)
+  List.filled_by(@board.fish_count(), fish => @is_at_home(fish))
+}
+
+test "with reduced motion, a finished reef shows each fish in its home, and stays that way" {
+  set_time_limit(5m)
+  (code, homes) = each(("maze-77", "C5 C9 I11 D11 I9"), ("channels-1", "C7 F9 C1 C4"))
+  screen = open_reef(code)
+  screen.place_all(cells(homes))
+  expect headline(screen.tab) == "Every fish is home!"
+  expect screen.fish_at_home() == List.filled(screen.board.fish_count(), true)
+  middles = screen.board.reef.water.map(center_of)
+  first = middles.map(point => screen.paint_at(point))
+  wait(5s)
+  expect middles.map(point => screen.paint_at(point)) == first
+  screen.tab.reload()
+  wait(250ms)
+  expect middles.map(point => screen.paint_at(point)) == first
+}
+
 pub fn Screen.measure(self, name: Str) {
   @tab.click("Measure")
   @click(at(name))
