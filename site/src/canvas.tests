@@ -1,7 +1,9 @@
 // Reads the reef's canvas back at every depth, and compares it with the proved rules.
 import json
+import math { tau }
+import random
 import test_tabs { BrowserTab, TestColor, css, open_blank_tab, wait }
-import ./diver { advice, cards, group, headline, lemon, sapphire, select }
+import ./diver { advice, cards, group, headline, is_grazer, lemon, sapphire, select }
 import ./draw/arrangement { arrange }
 import ./draw/layout { Camera, Label, Point, cell_under, center_of, polar }
 import ./draw/lettering { Lettering }
@@ -9,7 +11,7 @@ import ./draw/shapes { Pen, ink }
 import ./lesson { illustrating }
 import ./logbook { Logbook }
 import ./rules/clues { Clue, Patch }
-import ./rules/depths { Dive }
+import ./rules/depths { Depth, Dive, last_number }
 import ./rules/gardens { Fish, claimants }
 import ./rules/generator { generate }
 import ./rules/grid { Cell }
@@ -488,6 +490,29 @@ test "with reduced motion, a finished reef shows each fish in its home, and stay
   screen.tab.reload()
   wait(250ms)
   expect middles.map(point => screen.paint_at(point)) == first
+}
+
+test "in the still picture of any reef, each home has its own fish in it, and no grazer" {
+  set_time_limit(5m)
+  depth = each(Depth.all)
+  var rng = random.new(Int(depth))
+  for _ in 0..2 {
+    screen = open_reef(Dive { depth, number: 1 + rng.below(last_number) }.code())
+    answer = screen.board.answer
+    placed = List.filled_by(answer.size, fish => Patch { fish, cell: answer[fish] })
+    var book = Logbook {}
+    book.record(screen.dive, screen.board, Notes { placed })
+    screen.tab.store(:local, "logbook", json.encode(book))
+    expect screen.fish_at_home() == List.filled(answer.size, true)
+
+    // A grazer's nose or tail would come in across one of the six edges.
+    for home in answer {
+      rim = List.filled_by(6, edge => center_of(home) + polar(F64(edge) * tau / 6.0, 40.0))
+      expect not rim.any(point => is_grazer(screen.paint_at(point)))
+    }
+
+    screen.tab.close()
+  }
 }
 
 pub fn Screen.measure(self, name: Str) {

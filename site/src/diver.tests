@@ -29,6 +29,11 @@ pub fn next_frame() { wait(20ms) }
 pub const lemon = TestColor { r: 255, g: 225, b: 77, a: 255 }
 pub const sapphire = TestColor { r: 122, g: 167, b: 255, a: 255 }
 
+// Its body, fins and stripes are all grayer than any fish or garden.
+pub fn is_grazer(paint: TestColor) -> Bool {
+  paint.a == 255 and 80 < paint.r < 200 and paint.g <= paint.r and (paint.r - paint.b).abs() < 35
+}
+
 pub fn point(tab: BrowserTab, name: Str) {
   pixel = spot(tab, name)
   tab.point_at(css("#reef"), pixel.x, pixel.y)

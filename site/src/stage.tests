@@ -1,5 +1,7 @@
 import test_tabs { BrowserTab, TestColor, css, open_tab, wait }
-import ./diver { color, cross_out, lemon, measure, next_frame, pick, sapphire, solve, sweep }
+import ./diver {
+  color, cross_out, is_grazer, lemon, measure, next_frame, pick, sapphire, solve, sweep,
+}
 import ./rules/grid
 
 with test_tabs
@@ -92,11 +94,6 @@ test "on the finished reef, an owner darts out at a grazer and comes back" {
   expect color(tab, "E4", 0.0, -4.0) != lemon
   wait(3s)
   expect color(tab, "E4", 0.0, -4.0) == lemon
-}
-
-// Its body, fins and stripes are all grayer than any fish or garden in a tide pool.
-fn is_grazer(paint: TestColor) -> Bool {
-  paint.a == 255 and 80 < paint.r < 200 and paint.g <= paint.r and (paint.r - paint.b).abs() < 35
 }
 
 test "in a minute on the finished reef, no grazer is seen in Lemon's home" {
