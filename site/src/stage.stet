@@ -117,7 +117,7 @@ pub fn prefers_stillness() -> Bool { Window.matches_media("(prefers-reduced-moti
 
 fn draw_frame(pen: Pen, seconds: F64, age: F64) {
   if game.is_celebrating {
-    draw_finale(pen, @arranged.tokens, game.plots, @plans, age)
+    draw_finale(pen, @arranged.tokens, game.plots, @plans, age, prefers_stillness())
   } else {
     draw_scene(pen, game.puzzle, @picture, seconds, age)
   }
