@@ -66,12 +66,12 @@ fn entry_texts(save: Str) -> Map<Text, Text> {
 // Even in a save that isn't JSON, an entry is whatever follows a reef's quoted code and a colon.
 fn texts_after_codes(save: Str) -> Map<Text, Text> {
   var found = Map<Text, Text>(), rest = save
-  while rest.cut('"') is (word, some(after)) {
-    if is_code(word) and after.trim().strip_prefix(":") is some(value) {
+  while rest.cut('"') is (_, some(after)) {
+    if code_and_value(after) is some((code, value)) {
       // Damage can repeat a code, and then its fullest entry is the one to keep.
       text = to_closing_brace(value)
-      is_fuller = text.size > (found.get(word)?.size else 0)
-      if is_fuller and read_entry(text) is not none { found[word] = text }
+      is_fuller = text.size > (found.get(code)?.size else 0)
+      if is_fuller and read_entry(text) is not none { found[code] = text }
     }
 
     rest = after
@@ -80,13 +80,23 @@ fn texts_after_codes(save: Str) -> Map<Text, Text> {
   found
 }
 
-// No entry that can be read needs a brace inside a string.
+// `text` begins just after an opening quote.
+fn code_and_value(text: Str) -> (Str, Str)? {
+  (word, some(after)) = text.cut('"') else return none
+  if is_code(word) { (word, try after.trim().strip_prefix(":")) } else { none }
+}
+
+// No entry that can be read needs a brace inside a string. One that has lost its closing brace ends
+// where the next begins.
 fn to_closing_brace(text: Str) -> Text {
   var depth = 0
   for at, byte in text.bytes {
     if byte == '{' { depth += 1 }
     if byte == '}' { depth -= 1 }
     if byte == '}' and depth <= 0 { return text.first_bytes(at + 1) }
+    if byte == ',' and depth == 1 and text[at + 1..].trim().strip_prefix(`"`) is some(next) {
+      if code_and_value(next) is not none { return text.first_bytes(at) + "}" }
+    }
   }
 
   text

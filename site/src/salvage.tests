@@ -15,6 +15,12 @@ test "damage to one entry spares the rest" (entries: [Entry; 3], cut: u8, junk: 
   expect book.entries.get("pool-1") == entries[0] and book.entries.get("maze-7") == entries[2]
 }
 
+test "an entry that only lacks its closing brace is kept" (entries: [Entry; 3]) {
+  whole = json.encode(entries[1])
+  save = save_with(entries[0], whole.first_bytes(whole.size - 1), entries[2])
+  expect salvaged(save).entries.values() == entries
+}
+
 test "damage that names another reef doesn't replace that one's entry" {
   starred = Entry { standing: :unaided }
   book = salvaged(save_with(starred, each(`"pool-1":`, `"pool-1":{},"maze-7":{}`), starred))
@@ -108,6 +114,11 @@ test "a name that's added anywhere is noticed, and costs only the entry that it'
 test "entries are kept from under a damaged name, even beside the right one" {
   save = `{"entries":{"pool-1":{"hints":1}},"entrias":{"pool-1":{"hints":22},"pool-2":{"hints":3}}}`
   expect reading_of(save, Logbook {}).book.entries.values().map(it => it.hints) == [1, 3]
+}
+
+test "a reef's code is an unknown name inside an entry" {
+  reading = reading_of(`{"entries":{"pool-1":{"hints":1,"pool-2":0}}}`, Logbook {})
+  expect reading.is_damaged and reading.book.entries.is_empty()
 }
 
 test "a code that's changed to one that the save already has is noticed" {
