@@ -1,4 +1,5 @@
 import test_tabs { css, open_tab, role }
+import ./support/diver { press_each }
 
 with test_tabs
 
@@ -28,10 +29,7 @@ test "a measurement's controls don't move the reef" {
   tab.resize(width, height)
   before = tab.bounding_box(css("#reef"))
   tab.focus(css("#reef"))
-  for key in "m down down down right right right right right right space b g".words() {
-    tab.press(key)
-  }
-
+  press_each(tab, "m down down down right right right right right right space b g")
   expect tab.is_visible("Equally far") and tab.bounding_box(css("#reef")) == before
   expect not tab.overflows_horizontally(css("html"))
     and not tab.overflows_horizontally(css("aside"))

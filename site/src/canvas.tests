@@ -3,7 +3,6 @@ import json
 import math { tau }
 import random
 import test_tabs { BrowserTab, TestColor, css, open_blank_tab, wait }
-import ./diver { advice, cards, group, headline, is_grazer, lemon, sapphire, select }
 import ./draw/arrangement { arrange }
 import ./draw/layout { Camera, Label, Point, cell_under, center_of, polar }
 import ./draw/lettering { Lettering }
@@ -20,6 +19,8 @@ import ./rules/notes { Notes }
 import ./rules/puzzle { Puzzle }
 import ./rules/sketches { at, cells, names }
 import ./species { color_of, name_of }
+import ./support/canvas { is_grazer, lemon, sapphire }
+import ./support/diver { advice, cards, group, headline, select }
 import ./words { describe }
 
 // It paints nothing, so a label's place shows what the label would be written on.

@@ -1,8 +1,9 @@
 import test_tabs { css, open_blank_tab, open_tab }
-import ./diver { cards, headline, darkened, select, solve, sweep }
 import ./rules/depths { Depth, Dive }
 import ./rules/generator { generate }
 import ./rules/grid
+import ./support/canvas { darkened }
+import ./support/diver { cards, headline, select, solve, sweep }
 import ./words { describe }
 
 with test_tabs

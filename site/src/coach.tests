@@ -1,5 +1,6 @@
 import test_tabs { css, open_tab, wait }
-import ./diver { advice, cards, cells_where, darkened, headline, place, select, sweep }
+import ./support/canvas { cells_where, darkened }
+import ./support/diver { advice, cards, headline, place, select, sweep }
 
 with test_tabs
 

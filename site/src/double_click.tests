@@ -1,10 +1,10 @@
 // The second half of a double click or tap, when its first half has closed a dialog.
 import test_tabs { BrowserTab, css, wait }
 import ./canvas { open_reef }
-import ./diver { cards }
 import ./draw/layout { center_of }
 import ./rules/depths { Depth, Dive }
 import ./rules/sketches { at, cells }
+import ./support/diver { cards }
 
 with test_tabs
 

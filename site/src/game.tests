@@ -1,38 +1,30 @@
-import test_tabs { TestColor, css, open_tab, wait }
-import ./diver {
-  advice, cards, cells_where, select, color, headline, lemon, next_frame, place, point, sapphire,
-  solve, sweep,
-}
+import test_tabs { css, open_tab, wait }
+import ./support/canvas { canvas_of, cells_where, gardener_of, next_frame, sapphire }
+import ./support/diver { advice, cards, headline, place, point, select, solve, sweep }
 
 with test_tabs
 
-const lemon_garden = TestColor { r: 210, g: 180, b: 20, a: 153 }
-const sapphire_garden = TestColor { r: 80, g: 115, b: 230, a: 153 }
-
-// A canvas rounds a color that's see-through.
-fn is_tint_of(paint: TestColor, tint: TestColor) -> Bool {
-  paint.a == tint.a and (paint.r - tint.r).abs() < 3 and (paint.b - tint.b).abs() < 3
-}
-
 test "placed fish divide the reef around the coral, and ties go to neither" {
   tab = open_tab("/")
+  canvas = canvas_of(tab)
   place(tab, "Lemon", "C3")
   place(tab, "Sapphire", "C5")
-  expect cells_where(tab, 0.0, 36.0, paint => is_tint_of(paint, lemon_garden))
+  expect cells_where(tab, 0.0, 36.0, paint => gardener_of(paint) == 0)
     == "A1 A2 A3 B1 B2 C1 C2 C3 D2 E2 E3"
   expect cards(tab) == ["garden of 11", "garden of 20"]
 
   // With Sapphire in B4, they tie for A3 at two steps, E4 at three and F4 at four.
   sweep(tab, "C5 B4")
-  expect cells_where(tab, 0.0, 36.0, paint => is_tint_of(paint, sapphire_garden))
+  expect cells_where(tab, 0.0, 36.0, paint => gardener_of(paint) == 1)
     == "A4 A6 A7 B4 B7 C5 C6 C7 D4 D5 D6 D7 E5 E6 E7 F5 F6 F7"
   expect cards(tab) == ["garden of 10", "garden of 18"]
   expect cells_where(tab, 0.0, 30.0, paint => 0 < paint.a < 130) == "A3 E4 F4"
-  expect color(tab, "B4", 0.0, -2.0) == sapphire
+  expect canvas.color("B4", 0.0, -2.0) == sapphire
 }
 
 test "with every fish placed, each clue is marked as kept or broken" {
   tab = open_tab("/")
+  canvas = canvas_of(tab)
   place(tab, "Lemon", "D4")
   place(tab, "Sapphire", "D5")
   expect headline(tab) == "That fits 3 of the 4 clues"
@@ -40,7 +32,7 @@ test "with every fish placed, each clue is marked as kept or broken" {
   // E5 touches both fish, so it's disputed where the clue gives it to Lemon.
   expect advice(tab).starts_with("Look again at the border between Lemon and Sapphire.")
   next_frame()
-  (kept, wrong) = (color(tab, "A3", 20.0, -27.0), color(tab, "E6", -23.3, -27.0))
+  (kept, wrong) = (canvas.color("A3", 20.0, -27.0), canvas.color("E6", -23.3, -27.0))
   expect kept.g > kept.r and wrong.r > wrong.g
 }
 
@@ -113,6 +105,7 @@ test "crossing out every home is pointed out" {
 
 test "measuring spreads rings around the coral, which stay while penciling" {
   tab = open_tab("/")
+  canvas = canvas_of(tab)
   tab.click("Measure")
   sweep(tab, "C3")
   expect tab.is_disabled("Undo")
@@ -123,10 +116,10 @@ test "measuring spreads rings around the coral, which stay while penciling" {
   wait(2s)
 
   // The first ring crosses C2 on the side that faces C3.
-  expect color(tab, "C2", 18.5, 20.0).a > 50 and color(tab, "C2", -18.5, 20.0).a == 0
+  expect canvas.color("C2", 18.5, 20.0).a > 50 and canvas.color("C2", -18.5, 20.0).a == 0
   tab.click("Hide rings")
   next_frame()
-  expect color(tab, "C2", 18.5, 20.0).a == 0
+  expect canvas.color("C2", 18.5, 20.0).a == 0
 }
 
 test "measuring from a clue says what it means" {

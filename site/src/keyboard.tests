@@ -1,5 +1,7 @@
 import test_tabs { BrowserTab, css, open_tab }
-import ./diver { advice, cards, group, has_group_controls, lists, measure, point, sweep }
+import ./support/diver {
+  advice, cards, group, has_group_controls, lists, measure, point, press_each, sweep,
+}
 
 with test_tabs
 
@@ -13,9 +15,9 @@ test "the reef can be played and heard without a pointer" {
   ]
 
   tab.focus(css("#reef"))
-  for key in "down up left down right space".words() { tab.press(key) }
+  press_each(tab, "down up left down right space")
   expect tab.texts(css("#cursor")) == ["B2: crossed out for Lemon"]
-  for key in "2 f enter".words() { tab.press(key) }
+  press_each(tab, "2 f enter")
   expect tab.texts(css("#cursor")) == ["B2: open for Sapphire, Sapphire is here"]
   tab.press("right")
   expect tab.texts(css("#cursor")) == ["B3: coral"]
@@ -40,10 +42,6 @@ test "Undo in the middle of a drag takes back just that stroke, and ends it" {
   point(tab, "C7")
   tab.pointer_up()
   expect cards(tab)[0] == "30 homes left"
-}
-
-fn press_each(tab: BrowserTab, keys: Str) {
-  for key in keys.words() { tab.press(key) }
 }
 
 test "a reef can be solved by groups with the keyboard alone, for a star" {

@@ -1,7 +1,8 @@
 import test_tabs { BrowserTab, css, open_tab, wait }
-import ./diver {
-  cards, cells_where, cross_out, darkened, group, has_group_controls, headline, lists, measure,
-  pick, place, point, select, sweep,
+import ./support/canvas { cells_where, darkened }
+import ./support/diver {
+  cards, cross_out, group, has_group_controls, headline, lists, measure, origins, pick, place,
+  point, select, sweep,
 }
 
 with test_tabs
@@ -11,8 +12,6 @@ fn open_pool(number: Int = 1) -> BrowserTab {
   tab.set_frame_rate(1)
   tab
 }
-
-fn origins(tab: BrowserTab) -> Text { tab.texts(css("#origins")).join("") }
 
 const sides_of_e5 = "Measuring from Lemon’s side in E5 and Sapphire’s side in E6."
 

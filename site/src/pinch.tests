@@ -1,11 +1,11 @@
 // A pinch only zooms.
 import test_tabs { css, wait }
 import ./canvas { Screen, UnpaintedLettering, next_writing, open_reef }
-import ./diver { advice, cards, group, headline, select }
 import ./draw/layout { Point, center_of }
 import ./draw/lettering { Lettering }
 import ./rules/sketches { at, cells }
 import ./species { name_of }
+import ./support/diver { advice, cards, group, headline, select }
 
 with test_tabs, Lettering = UnpaintedLettering {}
 

@@ -1,5 +1,6 @@
 import test_tabs { css, open_tab }
-import ./diver { cards, cells_where, select, darkened, lemon, point, spot, sweep }
+import ./support/canvas { cells_where, darkened, lemon }
+import ./support/diver { cards, land, pixel_of, point, select, sweep }
 
 with test_tabs
 
@@ -51,7 +52,7 @@ test "a stroke that's let go outside the reef ends there" {
   tab = open_tab("/")
   point(tab, "C1")
   tab.pointer_down()
-  tab.point_at(css("#reef"), -10.0, spot(tab, "C1").y)
+  tab.point_at(css("#reef"), -10.0, pixel_of(tab, "C1").y)
   tab.pointer_up()
   point(tab, "C3")
   expect cards(tab)[0] == "30 homes left" and tab.is_enabled("Undo")
@@ -59,9 +60,8 @@ test "a stroke that's let go outside the reef ends there" {
 
 test "a second finger is ignored, and an interrupted touch leaves no marks" {
   tab = open_tab("/")
-  (first, second) = (spot(tab, "C1"), spot(tab, "F7"))
-  tab.finger_down(css("#reef"), first.x, first.y)
-  tab.finger_down(css("#reef"), second.x, second.y, finger: 2)
+  land(tab, 1, pixel_of(tab, "C1"))
+  land(tab, 2, pixel_of(tab, "F7"))
   expect cards(tab)[0] == "30 homes left"
   tab.cancel_touch()
   expect cards(tab)[0] == "31 homes left" and tab.is_disabled("Undo")

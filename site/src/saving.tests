@@ -2,12 +2,13 @@
 import json
 import random
 import test_tabs { BrowserTab, css, open_blank_tab, open_tab, wait }
-import ./diver {
-  advice, cards, cross_out, darkened, group, has_group_controls, headline, measure, next_frame,
-  pick, solve, sweep,
-}
 import ./logbook { Logbook }
 import ./rules/depths { Dive }
+import ./support/canvas { darkened, next_frame }
+import ./support/diver {
+  advice, cards, cross_out, group, has_group_controls, headline, measure, pick, press_each,
+  saved_by, solve, sweep,
+}
 
 with test_tabs
 
@@ -42,12 +43,8 @@ fn play(tab: BrowserTab, move: Move) {
 }
 
 fn mark(tab: BrowserTab, keys: Str, cell: Str) {
-  for key in keys.words() { tab.press(key) }
+  press_each(tab, keys)
   sweep(tab, cell)
-}
-
-fn saved_by(tab: BrowserTab) -> Logbook {
-  json.decode<Logbook>(tab.stored(:local, "logbook") else `{}`)
 }
 
 test "a save of another reef changes nothing here, after any two moves" {

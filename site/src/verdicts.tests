@@ -3,7 +3,6 @@
 import json
 import test_tabs { css, wait }
 import ./canvas { Screen, UnpaintedLettering, broken, kept, next_writing, open_reef }
-import ./diver { advice, cards, cross_out, headline, pick, select }
 import ./draw/arrangement { arrange }
 import ./draw/layout { Point, center_of }
 import ./draw/lettering { Lettering }
@@ -13,6 +12,7 @@ import ./rules/clues { Clue, Patch }
 import ./rules/hints { give_hint }
 import ./rules/notes { Notes }
 import ./rules/sketches { at, names, patch }
+import ./support/diver { advice, cards, cross_out, headline, pick, select }
 
 with test_tabs, Lettering = UnpaintedLettering {}
 
