@@ -19,9 +19,8 @@ import ./rules/notes { Notes }
 import ./rules/puzzle { Puzzle }
 import ./rules/sketches { at, cells, names }
 import ./species { color_of, name_of }
-import ./support/canvas { is_grazer, lemon, sapphire }
-import ./support/diver { advice, cards, group, headline, select }
-import ./words { describe }
+import ./support/canvas { is_grazer, lemon, middle, sapphire }
+import ./support/diver { cards, group, headline, select }
 
 // It paints nothing, so a label's place shows what the label would be written on.
 pub data UnpaintedLettering {}
@@ -138,14 +137,6 @@ fn Screen.numbers(self, writing: [Written]) -> List<Text> {
   found.sorted()
 }
 
-fn middle(clue: Clue) -> Point {
-  match clue {
-    :border(near, far) => center_of(near.cell).toward(center_of(far.cell), 0.5)
-    :dispute(cell, _, _) => center_of(cell)
-    :garden(patch, _) => center_of(patch.cell)
-  }
-}
-
 test "every clue is drawn in its place, with its fish's letters and colors, and its size" {
   set_time_limit(120s)
   screen = open_reef(each("pool-1", "lagoon-9999", "channels-9999", "maze-4", "maze-9999"))
@@ -176,12 +167,6 @@ test "a ring's number doesn't hide a clue" {
   screen.click(at("C4"))
   screen.expect_no_label_hidden()
   screen.tab.click("Hint")
-  screen.expect_no_label_hidden()
-}
-
-test "one clue's verdict doesn't hide another clue" {
-  screen = open_reef("pool-17")
-  screen.place_all(screen.board.answer.reversed())
   screen.expect_no_label_hidden()
 }
 
@@ -371,73 +356,6 @@ pub fn Screen.lit_clues(self) -> List<Clue> {
   @board.clues.filter(clue => @has_halo(clue))
 }
 
-test "of two borders between the same fish, the one to look at again is lit" {
-  screen = open_reef("pool-17")
-  screen.place_all(cells("E5 F3"))
-  expect headline(screen.tab) == "That fits 2 of the 4 clues"
-  expect screen.lit_clues().map(clue => names(clue.cells())) == ["B6 A6"]
-}
-
-test "a broken clue is lit just while the advice names it, whichever tool is in hand" {
-  set_time_limit(120s)
-  screen = open_reef(each("pool-1", "lagoon-9999", "maze-9999"))
-  homes = screen.board.answer.reversed()
-  screen.place_all(homes)
-  screen.tab.click("Measure")
-  screen.click(homes[0])
-  expect screen.lit_clues().is_empty() and not advice(screen.tab).starts_with("Look again")
-  for tool in ["Pencil", "Place"] {
-    screen.tab.click(tool)
-    lit = screen.lit_clues()
-    expect lit.size == 1 and not lit[0].holds(screen.board.reef, homes)
-    expect advice(screen.tab).starts_with("Look again at {describe(lit[0])}.")
-  }
-}
-
-const tints = [(210, 180, 20), (80, 115, 230), (240, 90, 10), (180, 195, 200), (220, 80, 170)]
-
-// The fish whose garden's tint is on this cell. Clues and fish leave at least one of these spots
-// bare.
-fn Screen.tint_on(self, cell: Cell) -> Fish? {
-  for y in [38.0, -38.0] {
-    paint = @paint_at(center_of(cell) + Point { y })
-    found = tints.find_where(
-      ((r, g, b)) => (paint.r - r).abs() + (paint.g - g).abs() + (paint.b - b).abs() < 6
-    )
-    if found is some(fish) { return fish }
-  }
-
-  none
-}
-
-test "five misplaced fish each get their garden, and each clue gets its verdict" {
-  set_time_limit(120s)
-  screen = open_reef("maze-9999")
-  (reef, homes) = (screen.board.reef, cells("F6 G3 A1 B3 I6"))
-  screen.place_all(homes)
-  screen.expect_clues(next_writing())
-  for cell in reef.water {
-    expect screen.tint_on(cell)
-      == if claimants(reef, homes, cell) is [owner] { some(owner) } else { none }
-  }
-
-  located = List.filled_by(5, fish => Patch { fish, cell: homes[fish] })
-  plan = arrange(screen.board.clues, located, [], [], :fine, has_ticks: true)
-  for clue in screen.board.clues {
-    spot =
-      plan.verdicts[plan.tokens.find_where(it => it.clue == clue) else panic("it's drawn")].spot
-    expect (spot.center - middle(clue)).length() < 29.0
-    badge = screen.paint_at(spot.center + Point { y: -7.0 })
-    expect badge == if clue.holds(reef, homes) { kept } else { broken }
-  }
-
-  expect screen.board.clues.count(clue => clue.holds(reef, homes)) == 4
-  expect headline(screen.tab) == "That fits 4 of the 7 clues"
-}
-
-pub const kept = TestColor { r: 91, g: 229, b: 143, a: 255 }
-pub const broken = TestColor { r: 255, g: 84, b: 104, a: 255 }
-
 test "a maze's coral is drawn where it is" {
   screen = open_reef("maze-9999")
   wait(250ms)
@@ -568,16 +486,6 @@ test "Both sides goes through a cell's borders in order, until the center moves"
   screen.expect_both_sides("B6", "A6")
   screen.click(at("E5"))
   screen.expect_plain_measurement("E5")
-}
-
-test "a border that's being measured is lit beside the clue that the advice names" {
-  set_time_limit(120s)
-  screen = open_reef("pool-17")
-  screen.place_all(cells("E5 F3"))
-  screen.measure("B5")
-  screen.tab.click("Both sides")
-  screen.tab.click("Pencil")
-  expect screen.lit_clues().map(clue => names(clue.cells())) == ["B6 A6", "B6 B5"]
 }
 
 // All of the reef and of each control is on the screen, and the page hasn't scrolled.

@@ -22,20 +22,6 @@ test "placed fish divide the reef around the coral, and ties go to neither" {
   expect canvas.color("B4", 0.0, -2.0) == sapphire
 }
 
-test "with every fish placed, each clue is marked as kept or broken" {
-  tab = open_tab("/")
-  canvas = canvas_of(tab)
-  place(tab, "Lemon", "D4")
-  place(tab, "Sapphire", "D5")
-  expect headline(tab) == "That fits 3 of the 4 clues"
-
-  // E5 touches both fish, so it's disputed where the clue gives it to Lemon.
-  expect advice(tab).starts_with("Look again at the border between Lemon and Sapphire.")
-  next_frame()
-  (kept, wrong) = (canvas.color("A3", 20.0, -27.0), canvas.color("E6", -23.3, -27.0))
-  expect kept.g > kept.r and wrong.r > wrong.g
-}
-
 test "placing every fish at home solves the reef, which then takes no more marks" {
   tab = open_tab("/")
   solve(tab)

@@ -1,6 +1,7 @@
 // The page tests' eyes. They read back what's painted on the reef, in the picture's own units.
 import test_tabs { BrowserTab, TestColor, css, wait }
 import ../draw/layout { Camera, Point, center_of }
+import ../rules/clues { Clue }
 import ../rules/depths { Depth }
 import ../rules/gardens { Fish }
 import ../rules/generator { generate }
@@ -47,6 +48,15 @@ pub fn darkened(tab: BrowserTab) -> Text {
 pub const lemon = TestColor { r: 255, g: 225, b: 77, a: 255 }
 pub const sapphire = TestColor { r: 122, g: 167, b: 255, a: 255 }
 
+// Each fish's own color.
+pub const paints = [
+  lemon,
+  sapphire,
+  TestColor { r: 255, g: 138, b: 61, a: 255 },
+  TestColor { r: 244, g: 247, b: 245, a: 255 },
+  TestColor { r: 255, g: 138, b: 216, a: 255 },
+]
+
 const garden_tints = [
   (210, 180, 20),
   (80, 115, 230),
@@ -58,11 +68,33 @@ const garden_tints = [
 // The fish whose garden has this tint. A canvas rounds a color that's see-through.
 pub fn gardener_of(paint: TestColor) -> Fish? {
   garden_tints.find_where(((r, g, b)) => {
-    paint.a == 153 and [paint.r - r, paint.g - g, paint.b - b].all(off => off.abs() < 3)
+    errors = [paint.r - r, paint.g - g, paint.b - b].map(error => error.abs())
+    paint.a == 153 and errors.all(error => error < 3) and errors.sum() < 6
   })
 }
 
 // Its body, fins and stripes are all grayer than any fish or garden.
 pub fn is_grazer(paint: TestColor) -> Bool {
   paint.a == 255 and 80 < paint.r < 200 and paint.g <= paint.r and (paint.r - paint.b).abs() < 35
+}
+
+pub fn middle(clue: Clue) -> Point {
+  match clue {
+    :border(near, far) => center_of(near.cell).toward(center_of(far.cell), 0.5)
+    :dispute(cell, _, _) => center_of(cell)
+    :garden(patch, _) => center_of(patch.cell)
+  }
+}
+
+// A number can cover a part of the halo's white rim, so this looks at both sides.
+fn Canvas.has_halo(self, clue: Clue) -> Bool {
+  [-25.3, 25.3].any(x => {
+    paint = @paint_at(middle(clue) + Point { x, y: -25.3 })
+    min(paint.r, paint.b) > 190 and paint.a > 170
+  })
+}
+
+pub fn Canvas.lit_clues(self) -> List<Clue> {
+  wait(250ms)
+  @board.clues.filter(clue => @has_halo(clue))
 }
