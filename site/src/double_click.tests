@@ -1,10 +1,8 @@
 // The second half of a double click or tap, when its first half has closed a dialog.
 import test_tabs { BrowserTab, css, wait }
-import ./canvas { open_reef }
-import ./draw/layout { center_of }
+import ./draw/layout { Point }
 import ./rules/depths { Depth, Dive }
-import ./rules/sketches { at, cells }
-import ./support/diver { cards }
+import ./support/diver { cards, measure, open_reef, pixel_of, sweep }
 
 with test_tabs
 
@@ -12,8 +10,7 @@ const lagoon_3 = css("dialog a[href$=lagoon-3]")
 
 test "a double click on a reef opens it as it was, and a later click pencils on it" {
   set_time_limit(120s)
-  screen = open_reef("pool-1")
-  tab = screen.tab
+  tab = open_reef("pool-1")
   tab.click("Tide pool 1")
   tab.double_click(lagoon_3)
   expect cards(tab) == List.filled(3, "42 homes left") and tab.is_disabled("Undo")
@@ -33,10 +30,15 @@ test "a double click on a reef opens it as it was, and a later click pencils on 
   expect cards(tab)[0] == "41 homes left"
 }
 
-// It's measured from the top left corner of the window.
+// These two are measured from the top left corner of the window.
 fn middle_of(tab: BrowserTab, target: Str) -> (F64, F64) {
   box = tab.bounding_box(target)
   (box.x + box.width / 2.0, box.y + box.height / 2.0)
+}
+
+fn middle_of_cell(tab: BrowserTab, name: Str) -> Point {
+  box = tab.bounding_box(css("#reef"))
+  Point { x: box.x, y: box.y } + pixel_of(tab, name)
 }
 
 const on_top = css("dialog, main:not(:has(dialog))")
@@ -50,7 +52,7 @@ fn tap_at(tab: BrowserTab, x: F64, y: F64) {
 
 test "on a phone, a double tap on any listed reef adds no mark and counts no hint" {
   set_time_limit(120s)
-  (tab, depth) = (open_reef("pool-1", on_phone: true).tab, each(Depth.all))
+  (tab, depth) = (open_reef("pool-1", on_phone: true), each(Depth.all))
   tab.set_frame_rate(1)
   for number in 1..=7 {
     dive = Dive { depth, number }
@@ -82,13 +84,13 @@ fn state_of(tab: BrowserTab) -> List<Text> {
 
 // Every control can be used here, and the Pencil is in hand.
 fn open_busy_reef(on_phone: Bool = false) -> BrowserTab {
-  screen = open_reef("pool-1", on_phone: on_phone)
-  screen.tab.set_frame_rate(1)
-  for name in ["A1", "A2"] { screen.click(at(name)) }
-  screen.tab.click("Undo")
-  screen.measure("E5")
-  for control in ["Both sides", "Or more", "Pencil"] { screen.tab.click(control) }
-  screen.tab
+  tab = open_reef("pool-1", on_phone: on_phone)
+  tab.set_frame_rate(1)
+  for name in ["A1", "A2"] { sweep(tab, name) }
+  tab.click("Undo")
+  measure(tab, "E5")
+  for control in ["Both sides", "Or more", "Pencil"] { tab.click(control) }
+  tab
 }
 
 fn expect_double_press_only_closes(tab: BrowserTab, hand: Hand, x: F64, y: F64, before: [Text]) {
@@ -138,20 +140,18 @@ test "a double click or tap on a dialog's own way out does nothing to the page" 
 
 test "a press somewhere else counts at once, and so does one after Escape" {
   set_time_limit(120s)
-  (screen, hand) = (open_reef("pool-1"), each(Hand.all))
-  (tab, reef) = (screen.tab, screen.tab.bounding_box(css("#reef")))
-  [c1, c2] = cells("C1 C2").map(cell => screen.camera.to_pixels(center_of(cell)))
-    else panic("there are two cells")
+  (tab, hand) = (open_reef("pool-1"), each(Hand.all))
+  (c1, c2) = (middle_of_cell(tab, "C1"), middle_of_cell(tab, "C2"))
   tab.click("How to play")
-  press_at(tab, hand, reef.x + c1.x, reef.y + c1.y)
-  press_at(tab, hand, reef.x + c2.x, reef.y + c2.y)
+  press_at(tab, hand, c1.x, c1.y)
+  press_at(tab, hand, c2.x, c2.y)
   expect cards(tab)[0] == "30 homes left"
   tab.click("How to play")
   tab.press("escape")
-  press_at(tab, hand, reef.x + c1.x, reef.y + c1.y)
+  press_at(tab, hand, c1.x, c1.y)
   expect cards(tab)[0] == "29 homes left"
 
   // Away from a dialog, both halves of a double click count.
-  for _ in 0..2 { press_at(tab, hand, reef.x + c2.x, reef.y + c2.y) }
+  for _ in 0..2 { press_at(tab, hand, c2.x, c2.y) }
   expect cards(tab)[0] == "29 homes left"
 }

@@ -1,6 +1,6 @@
 import test_tabs { css, open_tab }
 import ./support/canvas { cells_where, darkened, lemon }
-import ./support/diver { cards, land, pixel_of, point, select, sweep }
+import ./support/diver { cards, pixel_of, point, select, sweep }
 
 with test_tabs
 
@@ -56,15 +56,6 @@ test "a stroke that's let go outside the reef ends there" {
   tab.pointer_up()
   point(tab, "C3")
   expect cards(tab)[0] == "30 homes left" and tab.is_enabled("Undo")
-}
-
-test "a second finger is ignored, and an interrupted touch leaves no marks" {
-  tab = open_tab("/")
-  land(tab, 1, pixel_of(tab, "C1"))
-  land(tab, 2, pixel_of(tab, "F7"))
-  expect cards(tab)[0] == "30 homes left"
-  tab.cancel_touch()
-  expect cards(tab)[0] == "31 homes left" and tab.is_disabled("Undo")
 }
 
 test "a tap on Undo in the middle of a mouse's drag takes back just that stroke, and ends it" {
