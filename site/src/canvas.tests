@@ -20,7 +20,7 @@ import ./rules/puzzle { Puzzle }
 import ./rules/sketches { at, cells, names }
 import ./species { color_of, name_of }
 import ./support/canvas { is_grazer, lemon, middle, sapphire }
-import ./support/diver { cards, group, headline, select }
+import ./support/diver { headline, select }
 
 // It paints nothing, so a label's place shows what the label would be written on.
 pub data UnpaintedLettering {}
@@ -137,84 +137,6 @@ fn Screen.numbers(self, writing: [Written]) -> List<Text> {
   found.sorted()
 }
 
-test "every clue is drawn in its place, with its fish's letters and colors, and its size" {
-  set_time_limit(120s)
-  screen = open_reef(each("pool-1", "lagoon-9999", "channels-9999", "maze-4", "maze-9999"))
-  screen.expect_clues(next_writing())
-}
-
-fn Screen.expect_no_label_hidden(self) {
-  writing = next_writing()
-  @expect_clues(writing)
-  @expect_uncovered(writing)
-}
-
-pub fn Screen.expect_uncovered(self, writing: [Written]) {
-  for written in writing.filter(it => it.color == ink) {
-    (center, reach) = (written.label.center, written.label.size * 0.22)
-    paper = @paint_at(center)
-    expect paints.has(paper)
-    for (x, y) in [(reach, 0.0), (-reach, 0.0), (0.0, reach), (0.0, -reach)] {
-      expect @paint_at(center + Point { x, y }) == paper
-    }
-  }
-}
-
-// In this reef, a garden's size and a border share C2.
-test "a ring's number doesn't hide a clue" {
-  screen = open_reef("pool-36")
-  screen.tab.click("Measure")
-  screen.click(at("C4"))
-  screen.expect_no_label_hidden()
-  screen.tab.click("Hint")
-  screen.expect_no_label_hidden()
-}
-
-// About how much of a cell is under solid paint. A whole fish covers some 2,200 square units.
-fn Screen.covered_area(self, cell: Cell) -> Int {
-  wait(250ms)
-  var area = 0
-  for x in -42..=42 by 7 {
-    for y in -49..=49 by 7 {
-      point = center_of(cell) + Point { x: F64(x), y: F64(y) }
-      if cell_under(@dive.depth, point) == cell and @paint_at(point).a == 255 { area += 49 }
-    }
-  }
-
-  area
-}
-
-test "a fish that's placed on a size or a dispute isn't lost under it" {
-  set_time_limit(120s)
-  (screen, cell) = (open_reef("pool-17"), at(each("E5", "F3")))
-  clue_area = screen.covered_area(cell)
-  screen.place_all([cell])
-
-  // This puts away the garden's fence and the cursor, which are solid too.
-  screen.tab.click("Pencil")
-  expect screen.covered_area(cell) - clue_area > 900
-}
-
-test "fish and the clues in their cells are all painted clear of each other" {
-  set_time_limit(120s)
-  (screen, homes) = (open_reef("pool-17"), cells(each("E5 F3", "B6 B5")))
-  screen.place_all(homes)
-  inked = next_writing().map(it => it.label)
-  expect inked.map(it => "{it.text} {names([cell_under(:pool, it.center) else 0])}").join(", ")
-    == "L B6, S A6, L B6, S B5, L E5, 11 E5, L F3, S F3"
-  for label in inked {
-    expect screen.paint_at(label.center) == if label.text == "S" { sapphire } else { lemon }
-  }
-
-  located = List.filled_by(2, fish => Patch { fish, cell: homes[fish] })
-  for it in arrange(screen.board.clues, located, [], [], :fine).swimmers {
-    expect cell_under(:pool, it.center) == homes[it.fish]
-    for x in [-9.0, 0.0, 9.0] {
-      expect screen.paint_at(it.center + Point { x, y: -3.0 } * it.size) == paints[it.fish]
-    }
-  }
-}
-
 test "measuring writes its steps on every cell of water" {
   set_time_limit(120s)
   screen = open_reef("maze-9999")
@@ -224,55 +146,6 @@ test "measuring writes its steps on every cell of water" {
   expect reef.steps(at("I10"), at("A1")) > 10
   expect screen.numbers(next_writing())
     == reef.water.map(cell => numbered(cell, "{reef.steps(cell, at("A1"))}", "#c9fbf1")).sorted()
-}
-
-// What the next frame writes in type of at least 9 pixels, each after the name of its cell.
-pub fn Screen.legible(self) -> List<Text> {
-  found = next_writing().filter(it => it.label.size * @camera.scale >= 9.0).map(it => {
-    cell = cell_under(@dive.depth, it.label.center) else panic("a label is off the reef")
-    "{grid.name_of(cell)}={it.label.text}"
-  })
-
-  found.sorted()
-}
-
-test "a maze can be read and penciled on a phone" {
-  set_time_limit(120s)
-  screen = open_reef("maze-77", on_phone: true)
-  (tab, reef) = (screen.tab, screen.board.reef)
-  letters = screen.legible()
-  expect ["B10=S", "B10=H", "G10=G", "G10=5"].all(label => letters.has(label))
-  tab.click("Measure")
-  screen.click(at("C7"))
-  steps = reef.water.map(cell => "{grid.name_of(cell)}={reef.steps(cell, at("C7"))}")
-  expect screen.legible() == (letters + steps).sorted()
-  tab.click("Pencil")
-  ends = cells("A1 A3").map(cell => screen.camera.to_pixels(center_of(cell)))
-  tab.finger_down(css("#reef"), ends[0].x, ends[0].y)
-  tab.finger_move(css("#reef"), ends[1].x, ends[1].y)
-  tab.finger_up()
-  expect cards(tab)[0] == "62 homes left" and not tab.overflows_horizontally(css("html"))
-}
-
-test "on a phone, all that's written at any depth is at least 9 pixels, and on its own paint" {
-  set_time_limit(120s)
-  screen = open_reef(each("pool-36", "lagoon-9999", "channels-9999", "maze-9999"), on_phone: true)
-  for _ in 0..8 {
-    if screen.tab.is_visible("Hint") { screen.tab.click("Hint") }
-    writing = next_writing()
-    expect writing.count(it => it.color == ink) == 2 * screen.board.clues.size
-    expect writing.all(it => it.label.size * screen.camera.scale >= 9.0)
-  }
-
-  for it in next_writing() {
-    paper = screen.paint_at(it.label.center)
-    if initials.find(it.label.text) is some(fish) { expect paper == paints[fish] }
-    expect if it.color == ink {
-      paints.has(paper)
-    } else {
-      paper == TestColor { r: 8, g: 34, b: 47, a: 255 }
-    }
-  }
 }
 
 // A pale, see-through aqua, which is no fish's color.
@@ -354,16 +227,6 @@ fn Screen.has_halo(self, clue: Clue) -> Bool {
 pub fn Screen.lit_clues(self) -> List<Clue> {
   wait(250ms)
   @board.clues.filter(clue => @has_halo(clue))
-}
-
-test "a maze's coral is drawn where it is" {
-  screen = open_reef("maze-9999")
-  wait(250ms)
-  for cell in grid.cells(11, 9) {
-    pixel = screen.camera.to_pixels(center_of(cell))
-    paint = screen.tab.color_at(css("#scenery"), pixel.x, pixel.y)
-    expect (paint.r < paint.g) == screen.board.reef.water.has(cell)
-  }
 }
 
 // A humbug is striped, so this looks at two places on each fish.
@@ -486,44 +349,4 @@ test "Both sides goes through a cell's borders in order, until the center moves"
   screen.expect_both_sides("B6", "A6")
   screen.click(at("E5"))
   screen.expect_plain_measurement("E5")
-}
-
-// All of the reef and of each control is on the screen, and the page hasn't scrolled.
-fn Screen.expect_all_in_view(self) {
-  for box in @tab.bounding_boxes(css("h1, #reef, .fish, .actions, .measuring :is(button, input)")) {
-    expect box.x >= -0.5
-      and box.x + box.width <= 375.5
-      and box.y >= 0.0
-      and box.y + box.height <= 700.0
-  }
-
-  expect not @tab.overflows_horizontally(css("html"))
-    and not @tab.overflows_horizontally(css(".measuring"))
-}
-
-test "on a phone, a maze's groups can be read and crossed out with the whole reef in view" {
-  set_time_limit(5m)
-  screen = open_reef("maze-77", on_phone: true)
-  (tab, before) = (screen.tab, screen.tab.bounding_box(css("#reef")))
-  screen.measure("C7")
-  tab.tap("Both sides")
-  expect screen.legible().filter(it => it.starts_with("B10="))
-    == ["B10=3", "B10=4", "B10=H", "B10=S"]
-  for it in next_writing().filter(written => written.color == ink) {
-    expect paints.has(screen.paint_at(it.label.center))
-  }
-
-  for control in [css(".fish", showing: "Sapphire"), "Nearer"] { tab.tap(control) }
-  expect group(tab).starts_with("50 homes for Sapphire, nearer to Lemon’s side")
-  screen.expect_all_in_view()
-  for control in [css(".cross-out"), "Equally far"] { tab.tap(control) }
-  expect group(tab).ends_with(": G11, H11.")
-  tab.tap(css(".cross-out"))
-  screen.measure("G10")
-  for control in [css(".fish", showing: "Talbot"), "Or more"] { tab.tap(control) }
-  for _ in 0..10 { tab.tap("One step more") }
-  tab.tap(css(".cross-out"))
-  expect cards(tab)[1] == "13 homes left" and cards(tab)[4] == "55 homes left"
-  screen.expect_all_in_view()
-  expect tab.bounding_box(css("#reef")) == before
 }

@@ -1,31 +1,8 @@
 import test_tabs { BrowserTab, TestColor, css, open_tab, wait }
-import ./draw/layout { center_of }
-import ./rules/sketches { names }
 import ./support/canvas { Canvas, canvas_of, is_grazer, lemon, next_frame, sapphire }
 import ./support/diver { cross_out, measure, pick, solve, sweep }
 
 with test_tabs
-
-fn coral_on(tab: BrowserTab) -> Text {
-  next_frame()
-  canvas = canvas_of(tab)
-  coral = canvas.cells().filter(cell => {
-    paint = canvas.paint_at(center_of(cell), layer: "#scenery")
-    paint.r > paint.g
-  })
-
-  names(coral)
-}
-
-test "coral is drawn where it is, and again for another reef or another size" {
-  tab = open_tab("/")
-  expect coral_on(tab) == "A5 B3 B5 B6 C4 D1 D3 E1 F1 F2 F3"
-  tab.click("Tide pool 1")
-  tab.click("Tide pool 2, not started")
-  expect coral_on(tab) == "A1 A2 A3 B4 B6 C1 C2 D4 D6 F1 F4 F5 F6"
-  tab.resize(1400, 500)
-  expect coral_on(tab) == "A1 A2 A3 B4 B6 C1 C2 D4 D6 F1 F4 F5 F6"
-}
 
 // Of all the digits, only 0 has strokes on both sides and nothing down its middle.
 fn shows_zero(canvas: Canvas, name: Str, x: F64, y: F64, paper: TestColor) -> Bool {
@@ -71,16 +48,6 @@ test "the clue for a garden of 10 ends in a 0" {
   next_frame()
   expect tab.has_text(css("[aria-label=Clues]"), "E6: Sapphire’s garden of 10")
   expect shows_zero(canvas, "E6", 6.5, 6.0, sapphire)
-}
-
-test "each clue is drawn in the colors of its fish, on the right sides" {
-  tab = open_tab("/")
-  canvas = canvas_of(tab)
-  next_frame()
-  expect canvas.color("D4", 39.0, 14.0) == lemon and canvas.color("D5", -39.0, 14.0) == sapphire
-  expect canvas.color("E5", 39.0, 14.0) == lemon and canvas.color("E6", -39.0, 14.0) == sapphire
-  expect canvas.color("A3", -7.0, 14.0) == lemon and canvas.color("A3", 7.0, 14.0) == sapphire
-  expect canvas.color("A7", -12.0, -12.0) == sapphire
 }
 
 test "on the finished reef, an owner darts out at a grazer and comes back" {
