@@ -73,11 +73,6 @@ pub fn gardener_of(paint: TestColor) -> Fish? {
   })
 }
 
-// Its body, fins and stripes are all grayer than any fish or garden.
-pub fn is_grazer(paint: TestColor) -> Bool {
-  paint.a == 255 and 80 < paint.r < 200 and paint.g <= paint.r and (paint.r - paint.b).abs() < 35
-}
-
 pub fn middle(clue: Clue) -> Point {
   match clue {
     :border(near, far) => center_of(near.cell).toward(center_of(far.cell), 0.5)

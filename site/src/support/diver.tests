@@ -1,5 +1,5 @@
 // The page tests' hands. They play whichever reef a tab shows by the names of its cells, and read
-// its controls and its save. canvas.tests reads what's painted.
+// its controls and its save. canvas.tests and writing.tests read what's painted.
 //
 // Most tests play the first tide pool, where Lemon lives in E4 and Sapphire in D6.
 //
