@@ -67,3 +67,10 @@ test "a hint doesn't argue from where a fish is being tried, even if that's its 
   // D6 is 5 steps from the disputed cell, but Sapphire still has homes that are 8 from it.
   expect advice(tab).ends_with("to 8 steps, so it’s the same for Lemon.")
 }
+
+test "measuring from a clue says what it means" {
+  tab = open_tab("/")
+  tab.click("Measure")
+  sweep(tab, "A7")
+  expect advice(tab) == "This cell is one of the 12 in Sapphire’s garden."
+}

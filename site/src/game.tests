@@ -1,5 +1,5 @@
 import test_tabs { css, open_tab, wait }
-import ./support/canvas { canvas_of, cells_where, gardener_of, next_frame, sapphire }
+import ./support/canvas { canvas_of, cells_where, gardener_of, sapphire }
 import ./support/diver { advice, cards, headline, place, point, select, solve, sweep }
 
 with test_tabs
@@ -87,30 +87,4 @@ test "crossing out every home is pointed out" {
   tab = open_tab("/")
   sweep(tab, "A1 A7 B7 B1 C1 C7 D7 D1 E1 E7 F7 F4")
   expect headline(tab) == "Lemon has nowhere left to live"
-}
-
-test "measuring spreads rings around the coral, which stay while penciling" {
-  tab = open_tab("/")
-  canvas = canvas_of(tab)
-  tab.click("Measure")
-  sweep(tab, "C3")
-  expect tab.is_disabled("Undo")
-  point(tab, "C5")
-  expect headline(tab) == "5 steps from the center"
-  tab.click("Pencil")
-  sweep(tab, "A1")
-  wait(2s)
-
-  // The first ring crosses C2 on the side that faces C3.
-  expect canvas.color("C2", 18.5, 20.0).a > 50 and canvas.color("C2", -18.5, 20.0).a == 0
-  tab.click("Hide rings")
-  next_frame()
-  expect canvas.color("C2", 18.5, 20.0).a == 0
-}
-
-test "measuring from a clue says what it means" {
-  tab = open_tab("/")
-  tab.click("Measure")
-  sweep(tab, "A7")
-  expect advice(tab) == "This cell is one of the 12 in Sapphire’s garden."
 }

@@ -1,4 +1,4 @@
-// Saves that this tab didn't write, or couldn't.
+// The save: what's in it, and saves that are old, shared with another tab, damaged or refused.
 import json
 import random
 import test_tabs { BrowserTab, css, open_blank_tab, open_tab, wait }
@@ -11,6 +11,38 @@ import ./support/diver {
 }
 
 with test_tabs
+
+const notice = "Some of your saved progress couldn’t be read."
+
+fn open_with(save: Str) -> BrowserTab {
+  tab = open_blank_tab()
+  tab.store(:local, "logbook", save)
+  tab.visit("/")
+  tab
+}
+
+const first_release_save = `{"last":"pool-2","entries":{`
+  + `"pool-2":{"notes":{"crossed":[{"fish":0,"cell":12},{"fish":0,"cell":50},{"fish":1,"cell":3}],`
+  + `"placed":[{"fish":1,"cell":26}]},"hints":0,"standing":"started"},`
+  + `"lagoon-3":{"notes":{"crossed":[],"placed":[]},"hints":1,"standing":"untouched"},`
+  + `"channels-1":{"notes":{"crossed":[],"placed":[]},"hints":4,"standing":"solved"},`
+  + `"maze-7":{"notes":{"crossed":[],"placed":[]},"hints":0,"standing":"unaided"}}}`
+
+test "what the first release saved still means the same" {
+  tab = open_with(first_release_save)
+  expect darkened(tab) == "B2 E7" and cards(tab) == ["27 homes left", "placed"]
+  expect not tab.is_visible(notice)
+  tab.click("Tide pool 2")
+  expect tab.is_visible("Channels 1, solved")
+  expect tab.is_visible("Coral maze 7, solved without hints")
+}
+
+test "two tabs on one reef share their marks" {
+  (first, second) = (open_tab("/"), open_tab("/"))
+  sweep(first, "C1")
+  sweep(second, "C2")
+  expect cards(first)[0] == "29 homes left" and first.is_disabled("Undo")
+}
 
 test "a solved reef keeps its crosses and its Undo while another tab plays another reef" {
   set_time_limit(120s)
@@ -137,15 +169,6 @@ test "marks and hints that couldn't be saved outlast another tab's save" {
   expect advice(tab).starts_with("You found them with 1 hint.")
 }
 
-const notice = "Some of your saved progress couldn’t be read."
-
-fn open_with(save: Str) -> BrowserTab {
-  tab = open_blank_tab()
-  tab.store(:local, "logbook", save)
-  tab.visit("/")
-  tab
-}
-
 const one_bad_entry = `{"last":"pool-1","entries":{`
   + `"pool-1":{"notes":{"placed":[{"fish":0,"cell":47},{"fish":1,"cell":38}]},"standing":"unaided"},`
   + `"pool-2":{"hints":"x"},`
@@ -174,6 +197,13 @@ test "a save that can't be read at all gets the notice, and its text is kept" {
   sweep(tab, "C1")
   tab.reload()
   expect cards(tab)[0] == "30 homes left" and tab.stored(:local, "logbook.unread") == "not json"
+}
+
+test "a bad address and unreadable saves fall back on the first reef" {
+  tab = open_blank_tab()
+  tab.store(:local, "logbook", "not JSON")
+  tab.visit("/?reef=sky-0")
+  expect tab.is_visible("Tide pool 1")
 }
 
 test "the notice stays until it's dismissed, and a first visit has none" {
@@ -287,6 +317,14 @@ test "a damaged name in an entry, or a damaged code, gets the notice and costs j
 }
 
 const not_saved = "Your changes couldn't be saved on this device."
+
+test "the game goes on when nothing can be saved" {
+  tab = open_tab("/")
+  tab.set_storage_full(true)
+  sweep(tab, "C1")
+  sweep(tab, "C2")
+  expect cards(tab)[0] == "29 homes left"
+}
 
 test "a tab whose save failed saves again once there's room, beside another tab's reef" {
   set_time_limit(120s)
