@@ -2,7 +2,7 @@ import test_tabs { css, open_tab }
 import ./rules/depths { Depth, Dive }
 import ./rules/generator { generate }
 import ./rules/grid
-import ./support/diver { cards, headline, select, solve, sweep }
+import ./support/diver { cards, headline, open_reef, place_all, select, solve, sweep }
 import ./words { describe }
 
 with test_tabs
@@ -37,6 +37,15 @@ test "solving without hints earns a star, and leads to the next reef" {
   tab.click("On to Tide pool 2")
   tab.click("Tide pool 2")
   expect tab.is_visible("Tide pool 1, solved without hints")
+}
+
+test "the third tide pool leads to the first lagoon that isn't solved" {
+  set_time_limit(120s)
+  tab = open_reef("lagoon-1")
+  place_all(tab, "G2 D5 G9")
+  tab.visit("/?reef=pool-3")
+  place_all(tab, "E6 B6")
+  expect tab.texts(css(".coach a")) == ["On to Lagoon 2"]
 }
 
 test "undoing a hint doesn't win the star back" {

@@ -1,6 +1,10 @@
 import test_tabs { css, open_tab, wait }
+import ./rules/sketches { patch }
 import ./support/canvas { cells_where, darkened }
-import ./support/diver { advice, cards, headline, place, select, sweep }
+import ./support/diver {
+  advice, cards, dive_of, headline, measure, open_reef, origins, place, point, saved_by, select,
+  sweep,
+}
 
 with test_tabs
 
@@ -46,6 +50,16 @@ test "a hint mends a wrong cross before it builds on it" {
   expect cards(tab) == ["31 homes left", "31 homes left"]
 }
 
+test "a hint takes back a fish that's placed on a right cross" {
+  tab = open_reef("pool-1")
+  sweep(tab, "C1")
+  place(tab, "Lemon", "C1")
+  tab.click("Hint")
+  expect headline(tab) == "Lemon has been taken back"
+  expect advice(tab) == "It was in a home that’s crossed out, and the cross is right."
+  expect cards(tab)[0] == "30 homes left"
+}
+
 test "hints alone finish the reef, and the last one can be read first" {
   tab = open_tab("/")
   for _ in 0..30 {
@@ -73,4 +87,17 @@ test "measuring from a clue says what it means" {
   tab.click("Measure")
   sweep(tab, "A7")
   expect advice(tab) == "This cell is one of the 12 in Sapphire’s garden."
+}
+
+test "a dispute and a border are explained, and a right click places a fish without measuring" {
+  tab = open_reef("pool-1")
+  measure(tab, "A3")
+  expect advice(tab) == "Lemon and Sapphire are the nearest fish to this cell, and they tie."
+  sweep(tab, "E5")
+  expect advice(tab)
+    == "Lemon and Sapphire are each the same number of steps from their own side of this border."
+  point(tab, "C3")
+  tab.right_click(css("#reef"))
+  expect saved_by(tab).entry(dive_of(tab)).notes.placed == [patch(0, "C3")]
+  expect cards(tab)[0] == "placed" and origins(tab) == "Measuring from the center in E5."
 }

@@ -155,3 +155,24 @@ test "a press somewhere else counts at once, and so does one after Escape" {
   for _ in 0..2 { press_at(tab, hand, c2.x, c2.y) }
   expect cards(tab)[0] == "29 homes left"
 }
+
+test "the second half is within half a second, and within 10 pixels or a finger's 32" {
+  set_time_limit(120s)
+  (hand, pause, pixels, homes) = each(
+    (Hand.mouse, 200ms, 8.0, 31),
+    (Hand.mouse, 200ms, 14.0, 30),
+    (Hand.mouse, 700ms, 0.0, 30),
+    (Hand.finger, 200ms, 26.0, 31),
+    (Hand.finger, 200ms, 38.0, 30),
+  )
+
+  tab = open_reef("pool-1")
+  c1 = middle_of_cell(tab, "C1")
+  tab.click("How to play")
+  wait(1s)
+  press_at(tab, hand, c1.x, c1.y)
+  expect tab.count(css("dialog")) == 0
+  wait(pause)
+  press_at(tab, hand, c1.x + pixels, c1.y)
+  expect cards(tab)[0] == "{homes} homes left"
+}

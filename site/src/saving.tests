@@ -4,10 +4,12 @@ import random
 import test_tabs { BrowserTab, css, open_blank_tab, open_tab, wait }
 import ./logbook { Logbook }
 import ./rules/depths { Dive }
+import ./rules/notes { Notes }
+import ./rules/sketches { patch }
 import ./support/canvas { darkened, next_frame }
 import ./support/diver {
-  advice, cards, cross_out, group, has_group_controls, headline, measure, pick, press_each,
-  saved_by, solve, sweep,
+  advice, cards, cross_out, group, has_group_controls, headline, measure, open_reef, pick,
+  press_each, saved_by, solve, sweep,
 }
 
 with test_tabs
@@ -35,6 +37,29 @@ test "what the first release saved still means the same" {
   tab.click("Tide pool 2")
   expect tab.is_visible("Channels 1, solved")
   expect tab.is_visible("Coral maze 7, solved without hints")
+}
+
+test "a link with a padded number is saved under the reef's own code" {
+  tab = open_reef("pool-01")
+  expect tab.is_visible("Tide pool 1")
+  sweep(tab, "C1")
+  tab.reload()
+  expect cards(tab)[0] == "30 homes left" and not tab.is_visible(notice)
+  expect saved_by(tab).entries.keys() == ["pool-1"] and saved_by(tab).last == "pool-1"
+}
+
+test "a solved reef is saved without its crosses, and keeps its star when it's played again" {
+  set_time_limit(120s)
+  tab = open_reef("pool-1")
+  sweep(tab, "C1 C3")
+  solve(tab)
+  expect saved_by(tab).entry(Dive {}).notes == Notes { placed: [patch(0, "E4"), patch(1, "D6")] }
+  tab.reload()
+  for control in ["Start over", "Hint"] { tab.click(control) }
+  solve(tab)
+  expect advice(tab).starts_with("You found them with 1 hint.")
+  tab.click("Tide pool 1")
+  expect tab.is_visible("Tide pool 1, solved without hints")
 }
 
 test "two tabs on one reef share their marks" {
@@ -204,6 +229,18 @@ test "a bad address and unreadable saves fall back on the first reef" {
   tab.store(:local, "logbook", "not JSON")
   tab.visit("/?reef=sky-0")
   expect tab.is_visible("Tide pool 1")
+}
+
+test "a second unreadable save is kept beside the first" {
+  set_time_limit(120s)
+  tab = open_with("first")
+  sweep(tab, "C1")
+  tab.store(:local, "logbook", "second", is_heard: false)
+  tab.reload()
+  expect tab.is_visible(notice) and cards(tab)[0] == "31 homes left"
+  sweep(tab, "C2")
+  expect tab.stored(:local, "logbook.unread") == "first"
+  expect tab.stored(:local, "logbook.unread.2") == "second"
 }
 
 test "the notice stays until it's dismissed, and a first visit has none" {

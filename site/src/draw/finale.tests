@@ -107,6 +107,24 @@ test "with reduced motion, a finished reef shows each fish in its home, and stay
   expect middles.map(point => canvas.paint_at(point)) == first
 }
 
+test "turning on reduced motion in the middle of a chase gives the same still picture" {
+  set_time_limit(5m)
+  tab = open_reef("maze-77")
+  canvas = canvas_of(tab)
+  tab.set_reduced_motion(false)
+  place_all(tab, "C5 C9 I11 D11 I9")
+  wait(11s)
+  expect fish_at_home(canvas).has(false)
+  tab.set_reduced_motion(true)
+  expect fish_at_home(canvas) == List.filled(5, true)
+  middles = canvas.board.reef.water.map(center_of)
+  stopped = middles.map(point => canvas.paint_at(point))
+  tab.click("Start over")
+  place_all(tab, "C5 C9 I11 D11 I9")
+  wait(250ms)
+  expect middles.map(point => canvas.paint_at(point)) == stopped
+}
+
 test "in the still picture of any reef, each home has its own fish in it, and no grazer" {
   set_time_limit(5m)
   depth = each(Depth.all)
