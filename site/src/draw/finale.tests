@@ -35,6 +35,21 @@ test "on the finished reef, an owner darts out at a grazer and comes back" {
   expect canvas.color("E4", 0.0, -4.0) == lemon
 }
 
+test "the gardens grow anew each time that the reef is finished" {
+  set_time_limit(120s)
+  tab = open_reef("pool-1")
+  canvas = canvas_of(tab)
+  tab.set_reduced_motion(false)
+  solve(tab)
+  for _ in 0..2 {
+    wait(250ms)
+    expect canvas.color("A1", 0.0, 0.0).a == 0
+    wait(2s)
+    expect canvas.color("A1", 0.0, 0.0).a > 0
+    for control in ["Undo", "Redo"] { tab.click(control) }
+  }
+}
+
 test "in a minute on the finished reef, no grazer is seen in Lemon's home" {
   set_time_limit(120s)
   tab = open_tab("/")

@@ -1,5 +1,5 @@
 // The ripples and the numbers that a measurement or a hint paints.
-import test_tabs { TestColor, open_tab, wait }
+import test_tabs { BrowserTab, TestColor, open_tab, wait }
 import ../lesson { illustrating }
 import ../rules/hints { give_hint }
 import ../rules/notes { Notes }
@@ -158,6 +158,57 @@ test "Both sides goes through a cell's borders in order, until the center moves"
   expect_both_sides(canvas, "B6", "A6")
   sweep(tab, "E5")
   expect_plain_measurement(canvas, "E5")
+}
+
+// Whether the next frame has yet to reach A7. Then this waits for the rings to spread.
+fn is_spreading(canvas: Canvas) -> Bool {
+  has_arrived = numbers(canvas, next_writing()).any(number => number.starts_with("A7="))
+  wait(1500ms)
+  not has_arrived
+}
+
+fn drag_away_and_back(tab: BrowserTab, name: Str) {
+  point(tab, name)
+  tab.pointer_down()
+  point(tab, "C1")
+  wait(500ms)
+  point(tab, name)
+  tab.pointer_up()
+}
+
+test "rings spread again just when they differ from those that were showing" {
+  set_time_limit(5m)
+  tab = open_reef("pool-1")
+  canvas = canvas_of(tab)
+  tab.set_reduced_motion(false)
+  measure(tab, "A3")
+  expect is_spreading(canvas)
+  tab.press("b")
+  expect not is_spreading(canvas)
+  sweep(tab, "E5")
+  expect is_spreading(canvas)
+  sweep(tab, "E5")
+  expect not is_spreading(canvas)
+  drag_away_and_back(tab, "E5")
+  expect not is_spreading(canvas)
+  for _ in 0..3 {
+    tab.press("b")
+    expect is_spreading(canvas)
+  }
+
+  // This leaves the plain measurement in place of both sides.
+  drag_away_and_back(tab, "E5")
+  expect is_spreading(canvas)
+  tab.press("escape")
+  wait(250ms)
+  sweep(tab, "E5")
+  expect is_spreading(canvas)
+  for _ in 0..2 {
+    tab.press("h")
+    expect is_spreading(canvas)
+    tab.press("ctrl+z")
+    wait(250ms)
+  }
 }
 
 test "picking a group and crossing it out don't spread the rings again" {
