@@ -74,7 +74,7 @@ pub view Coach() {
   <div class="coach" class.solved={game.is_celebrating} role="status">
     <h2>{@advice.title}</h2>
     <p>{@advice.detail}</p>
-    if game.overlay is not none {
+    if game.rings is not none {
       <button class="link" on.click={game.hide_rings()}>"Hide rings"</button>
     }
     if game.is_celebrating {

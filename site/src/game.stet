@@ -2,9 +2,9 @@
 import router
 import storage
 import extra/undo { History }
-import ./lesson { Lesson, illustrating, measuring, measuring_sides }
 import ./logbook { as_saved }
 import ./measurement { Kind, Measurement }
+import ./rings { Rings, illustrating, measuring, measuring_sides }
 import ./rules/clues { Clue, Patch }
 import ./rules/depths { Dive }
 import ./rules/gardens { Fish }
@@ -62,7 +62,7 @@ pub live questioned: Clue? = if @has_other_advice { none } else { @broken.first(
 live shows_gardens = @is_judged or @tool == :place or (@current_stroke?.is_carrying() else false)
 pub live plots = if @shows_gardens and @hint is none { survey(@puzzle.reef, @located) } else { [] }
 
-pub live overlay: Lesson? = match @hint {
+pub live rings: Rings? = match @hint {
   some(given) => illustrating(@puzzle.reef, given)
   none => @measured.map(it => match it.border() {
     some(:border(near, far)) => measuring_sides(@puzzle.reef, it.center, near, far)

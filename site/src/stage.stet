@@ -9,10 +9,10 @@ import ./draw/scenery { draw_scenery }
 import ./draw/shapes { Pen, clear }
 import ./game
 import ./keyboard
-import ./lesson { Lesson }
 import ./narration { Narration }
 import ./pointer
 import ./raids { raids_on }
+import ./rings { Rings }
 import ./rules/depths { Dive }
 import ./rules/grid
 
@@ -23,7 +23,7 @@ live arranged = arrange(
   game.puzzle.clues,
   game.located,
   game.broken,
-  game.overlay?.counts else [],
+  game.rings?.counts else [],
   @print,
   has_ticks: game.is_judged,
 )
@@ -32,8 +32,8 @@ live picture = Scene {
   open: game.open,
   arrangement: @arranged,
   plots: game.plots,
-  lesson: game.overlay,
-  lit: game.puzzle.clues.filter(clue => clue == game.questioned or clue == game.overlay?.clue),
+  rings: game.rings,
+  lit: game.puzzle.clues.filter(clue => clue == game.questioned or clue == game.rings?.clue),
   chosen: game.chosen,
   group_homes: game.group_homes,
   cursor: pointer.cursor,
@@ -48,12 +48,12 @@ const still_seconds = 11.5
 var began_at: F64? = none
 
 // The rings that showed before the reef was pressed, and when they began. A pinch brings them back.
-var at_rest: (Lesson, F64)? = none
+var at_rest: (Rings, F64)? = none
 
 task rewind {
-  restart on game.overlay, game.is_celebrating, game.dive
+  restart on game.rings, game.is_celebrating, game.dive
 
-  @began_at = if @at_rest is some((rings, start)) and game.overlay == rings { start } else { none }
+  @began_at = if @at_rest is some((rings, start)) and game.rings == rings { start } else { none }
 }
 
 pub view Stage() {
@@ -102,7 +102,7 @@ fn animate(canvas: HTMLCanvasElement) {
     seconds = await Window.next_frame() / 1000.0
     start = @began_at else seconds
     @began_at = start
-    if not game.is_pressed { @at_rest = game.overlay.map(rings => (rings, start)) }
+    if not game.is_pressed { @at_rest = game.rings.map(rings => (rings, start)) }
     @print = Print.at_scale(Camera.fitting(game.dive.depth, css_size(canvas)).scale)
     wipe(pen)
     if prefers_stillness() {

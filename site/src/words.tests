@@ -1,4 +1,4 @@
-import ./lesson { illustrating }
+import ./rings { illustrating }
 import ./rules/demands { Need }
 import ./rules/depths { Dive }
 import ./rules/generator { generate }

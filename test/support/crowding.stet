@@ -5,7 +5,7 @@ import /site/src/draw/layout { Label, Point, cell_under, center_of }
 import /site/src/draw/print { Print }
 import /site/src/draw/spots { Spot }
 import /site/src/draw/tokens { Token }
-import /site/src/lesson { Count, measuring_sides }
+import /site/src/rings { Count, measuring_sides }
 import /site/src/rules/clues { Patch }
 import /site/src/rules/grid { Cell }
 import /site/src/rules/puzzle { Puzzle }

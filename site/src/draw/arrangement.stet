@@ -1,7 +1,7 @@
 // Shares out each cell among its clues, fish, verdicts and numbers. They're placed in that order,
 // and each keeps clear of those before it.
 import math { pi }
-import ../lesson { Count }
+import ../rings { Count }
 import ../rules/clues { Clue, Patch }
 import ../rules/gardens { Fish }
 import ../rules/grid { Cell }

@@ -1,5 +1,5 @@
 // A small solved reef for the guide, with one clue of each kind.
-import ../lesson { Count }
+import ../rings { Count }
 import ../rules/clues { Clue, Patch }
 import ../rules/grid { cell_at }
 import ../rules/reef { Reef }

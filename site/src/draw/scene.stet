@@ -1,5 +1,5 @@
 // Everything that's painted over the scenery, from the bottom layer up.
-import ../lesson { Lesson }
+import ../rings { Rings }
 import ../rules/clues { Clue }
 import ../rules/gardens { Fish }
 import ../rules/grid { Cell }
@@ -12,7 +12,7 @@ import ./fish { Pose, draw_damselfish, hovering }
 import ./garden_marks { draw_plot }
 import ./layout { center_of }
 import ./pencil_marks { draw_crosses, draw_dots, draw_group }
-import ./rings { draw_numbers, draw_rings }
+import ./ring_marks { draw_numbers, draw_rings }
 import ./scenery { tile_size }
 import ./shapes { Pen, outline, trace_hexagon }
 
@@ -21,7 +21,7 @@ pub data Scene {
   open: List<List<Cell>>,
   arrangement: Arrangement,
   plots: List<Plot>,
-  lesson: Lesson?,
+  rings: Rings?,
   // The clue that the advice is about, and the border that's being measured.
   lit: List<Clue>,
   chosen: Fish,
@@ -30,11 +30,11 @@ pub data Scene {
   cursor: Cell?,
 }
 
-// `seconds` keeps time for the fish, and `age` is how long the lesson has been showing.
+// `seconds` keeps time for the fish, and `age` is how long the rings have been showing.
 pub fn draw_scene(pen: Pen, puzzle: Puzzle, scene: Scene, seconds: F64, age: F64) {
   draw_crosses(pen, puzzle.reef, scene.chosen, scene.open[scene.chosen])
   for plot in scene.plots { draw_plot(pen, plot, scene.plots) }
-  if scene.lesson is some(lesson) { draw_rings(pen, puzzle.reef, lesson, age) }
+  if scene.rings is some(rings) { draw_rings(pen, puzzle.reef, rings, age) }
   draw_group(pen, scene.chosen, scene.group_homes)
   draw_dots(pen, puzzle.reef, scene.open)
   if scene.cursor is some(cell) {

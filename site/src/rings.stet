@@ -1,4 +1,5 @@
-// What's laid over the reef to show a measurement, or the reason for a hint.
+// The distance rings that show a measurement or the reason for a hint, with all that comes and goes
+// with them. draw/ring_marks.stet paints them.
 import ./rules/clues { Clue, Patch }
 import ./rules/deduction { Deduction }
 import ./rules/demands { largest_garden, smallest_garden }
@@ -10,8 +11,8 @@ import ./species { color_of }
 // A number that's shown on a cell.
 pub data Count { cell: Cell, steps: Int, color: Literal }
 
-pub data Lesson {
-  // Distance rings spread out from here.
+pub data Rings {
+  // They spread out from here.
   center: Cell,
   color: Literal,
   counts: List<Count> = [],
@@ -24,17 +25,17 @@ pub data Lesson {
 
 const plain_color: Literal = "#c9fbf1"
 
-pub fn measuring(reef: Reef, center: Cell) -> Lesson {
+pub fn measuring(reef: Reef, center: Cell) -> Rings {
   claim result.center == center and result.counts.size == reef.water.size
   claim every at, count in result.counts {
     count.cell == reef.water[at] and count.steps == reef.steps(count.cell, center)
   }
 
-  Lesson { center, color: plain_color, counts: counts_to(reef, center, reef.water, plain_color) }
+  Rings { center, color: plain_color, counts: counts_to(reef, center, reef.water, plain_color) }
 }
 
 // Each cell of water gets its steps to each side of a border, in the color of that side's fish.
-pub fn measuring_sides(reef: Reef, center: Cell, near: Patch, far: Patch) -> Lesson {
+pub fn measuring_sides(reef: Reef, center: Cell, near: Patch, far: Patch) -> Rings {
   claim result.center == center and result.clue == Clue.border(near, far)
   claim result.counts.size == 2 * reef.water.size
   claim every at, cell in reef.water {
@@ -46,10 +47,10 @@ pub fn measuring_sides(reef: Reef, center: Cell, near: Patch, far: Patch) -> Les
 
   counts = counts_to(reef, near.cell, reef.water, color_of(near.fish))
     + counts_to(reef, far.cell, reef.water, color_of(far.fish))
-  Lesson { center, color: plain_color, counts, clue: Clue.border(near, far) }
+  Rings { center, color: plain_color, counts, clue: Clue.border(near, far) }
 }
 
-pub fn illustrating(reef: Reef, hint: Hint) -> Lesson? {
+pub fn illustrating(reef: Reef, hint: Hint) -> Rings? {
   claim if hint is :ruled_out(reason, _) {
     result is some(shown) and shown.clue == reason.clue and shown.struck == reason.ruled_out
   }
@@ -57,7 +58,7 @@ pub fn illustrating(reef: Reef, hint: Hint) -> Lesson? {
   color = color_of(hint.fish())
   match hint {
     :ruled_out(step, open) => ruling_out(reef, step, open)
-    :reopened(_, center, steps) => Lesson {
+    :reopened(_, center, steps) => Rings {
       center,
       color,
       counts: counts_to(reef, center, reef.ring(center, steps), color),
@@ -66,26 +67,26 @@ pub fn illustrating(reef: Reef, hint: Hint) -> Lesson? {
   }
 }
 
-fn ruling_out(reef: Reef, step: Deduction, open: [List<Cell>]) -> Lesson {
+fn ruling_out(reef: Reef, step: Deduction, open: [List<Cell>]) -> Rings {
   (fish, cell, example) = (step.demand.fish, step.demand.cell, step.ruled_out[0])
-  base = Lesson { center: cell, color: color_of(fish), clue: step.clue, struck: step.ruled_out }
+  base = Rings { center: cell, color: color_of(fish), clue: step.clue, struck: step.ruled_out }
   own = swims_to(reef, open, Patch { fish, cell })
   match step.demand.need {
-    :own_side(across) => Lesson {
+    :own_side(across) => Rings {
       ..base,
       counts: own + counts_to(reef, across.cell, step.ruled_out, color_of(across.fish)),
     }
-    :level_with(rival) => Lesson { ..base, counts: own + swims_to(reef, open, rival) }
-    :ahead_of(rival) | :behind(rival) => Lesson {
+    :level_with(rival) => Rings { ..base, counts: own + swims_to(reef, open, rival) }
+    :ahead_of(rival) | :behind(rival) => Rings {
       ..base,
       counts: own + swims_to(reef, open, Patch { fish: rival, cell }),
     }
-    :at_most(_) => Lesson {
+    :at_most(_) => Rings {
       ..base,
       center: example,
       shaded: smallest_garden(reef, open, fish, example),
     }
-    :at_least(_) => Lesson {
+    :at_least(_) => Rings {
       ..base,
       center: example,
       shaded: largest_garden(reef, open, fish, example),

@@ -1,6 +1,6 @@
 // Distance rings. Throughout, `age` is the seconds since they began to spread.
 import browser
-import ../lesson { Lesson }
+import ../rings { Rings }
 import ../rules/grid { Cell, touches }
 import ../rules/reef { Reef }
 import ./arrangement { Number }
@@ -26,35 +26,35 @@ fn swell(steps: Int, age: F64) -> F64 {
   max(0.0, min(since_wave * 12.0, 1.15 - since_wave * 1.8))
 }
 
-pub fn draw_rings(pen: Pen, reef: Reef, lesson: Lesson, age: F64) {
+pub fn draw_rings(pen: Pen, reef: Reef, rings: Rings, age: F64) {
   for cell in reef.water {
-    faded(pen, arrival(reef.steps(cell, lesson.center), age), () => draw_finding(pen, cell, lesson))
+    faded(pen, arrival(reef.steps(cell, rings.center), age), () => draw_finding(pen, cell, rings))
   }
 
-  trace_hexagon(pen, center_of(lesson.center), tile_size - 4.0)
-  outline(pen, 4.0, lesson.color)
+  trace_hexagon(pen, center_of(rings.center), tile_size - 4.0)
+  outline(pen, 4.0, rings.color)
   for steps in 0..reef.water.size {
-    if reef.ring(lesson.center, steps).is_empty() { break }
+    if reef.ring(rings.center, steps).is_empty() { break }
     faded(
       pen,
       arrival(steps, age),
-      () => draw_ring(pen, reef, lesson.center, steps, swell(steps, age)),
+      () => draw_ring(pen, reef, rings.center, steps, swell(steps, age)),
     )
   }
 }
 
-fn draw_finding(pen: Pen, cell: Cell, lesson: Lesson) {
+fn draw_finding(pen: Pen, cell: Cell, rings: Rings) {
   center = center_of(cell)
-  if lesson.shaded.has(cell) {
-    faded(pen, 0.45, () => hexagon(pen, center, tile_size, lesson.color))
+  if rings.shaded.has(cell) {
+    faded(pen, 0.45, () => hexagon(pen, center, tile_size, rings.color))
   }
 
-  if lesson.struck.has(cell) {
+  if rings.struck.has(cell) {
     // The red is inset where there's shading, so that both can be seen.
     hexagon(
       pen,
       center,
-      if lesson.shaded.has(cell) { 33.0 } else { tile_size },
+      if rings.shaded.has(cell) { 33.0 } else { tile_size },
       "rgb(150 32 58 / 0.62)",
     )
   }

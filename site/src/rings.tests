@@ -1,7 +1,7 @@
 import ./rules/demands { Need }
 import ./rules/sketches { at, channel, hint_about, horseshoe, names, patch }
 
-fn numbers(shown: Lesson) -> Text {
+fn numbers(shown: Rings) -> Text {
   shown.counts.map(count => "{grid.name_of(count.cell)}={count.steps}").join(" ")
 }
 
@@ -9,7 +9,7 @@ test "measuring numbers every cell of water" {
   expect numbers(measuring(horseshoe(), at("A3"))) == "A1=2 A2=1 A3=0 A4=1 B4=2 C1=6 C2=5 C3=4 C4=3"
 }
 
-fn drawn(cell: Str, need: Need, ruled_out: Str) -> Lesson {
+fn drawn(cell: Str, need: Need, ruled_out: Str) -> Rings {
   illustrating(channel(), hint_about(cell, need, ruled_out)) else panic("it has rings")
 }
 

@@ -1,6 +1,6 @@
 // The ripples and the numbers that a measurement or a hint paints.
 import test_tabs { BrowserTab, TestColor, open_tab, wait }
-import ../lesson { illustrating }
+import ../rings { illustrating }
 import ../rules/hints { give_hint }
 import ../rules/notes { Notes }
 import ../rules/sketches { at, cells }
