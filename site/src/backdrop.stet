@@ -2,7 +2,7 @@ import browser
 import ./draw/layout { Point }
 import ./draw/sea { draw_sea }
 import ./draw/shapes { clear }
-import ./stage { prefers_stillness }
+import ./draw/timing { Timing }
 
 pub view Backdrop() {
   <canvas class="backdrop" aria-hidden="true" on.mount={await drift(element)}></canvas>
@@ -15,6 +15,6 @@ fn drift(canvas: HTMLCanvasElement) {
     seconds = await Window.next_frame() / 1000.0
     size = Point { x: F64(canvas.client_width), y: F64(canvas.client_height) }
     clear(pen, size)
-    draw_sea(pen, size, if prefers_stillness() { 0.0 } else { seconds })
+    draw_sea(pen, size, Timing.of_frame(seconds).seconds_at_sea())
   }
 }

@@ -7,6 +7,7 @@ import ./draw/print { Print }
 import ./draw/scene { Scene, draw_scene }
 import ./draw/scenery { draw_scenery }
 import ./draw/shapes { Pen, clear }
+import ./draw/timing { Timing }
 import ./game
 import ./keyboard
 import ./narration { Narration }
@@ -40,9 +41,6 @@ live picture = Scene {
 }
 
 live plans = List.filled_by(game.puzzle.fish_count(), fish => raids_on(game.puzzle, fish))
-
-// With reduced motion, the picture is held at this time, when the rings and algae have spread.
-const still_seconds = 11.5
 
 // The time of the first frame that showed the current rings, or the finished reef.
 var began_at: F64? = none
@@ -105,21 +103,15 @@ fn animate(canvas: HTMLCanvasElement) {
     if not game.is_pressed { @at_rest = game.rings.map(rings => (rings, start)) }
     @print = Print.at_scale(Camera.fitting(game.dive.depth, css_size(canvas)).scale)
     wipe(pen)
-    if prefers_stillness() {
-      draw_frame(pen, still_seconds, still_seconds)
-    } else {
-      draw_frame(pen, seconds, seconds - start)
-    }
+    draw_frame(pen, Timing.of_frame(seconds, began_at: start))
   }
 }
 
-pub fn prefers_stillness() -> Bool { Window.matches_media("(prefers-reduced-motion: reduce)") }
-
-fn draw_frame(pen: Pen, seconds: F64, age: F64) {
+fn draw_frame(pen: Pen, timing: Timing) {
   if game.is_celebrating {
-    draw_finale(pen, @arranged.tokens, game.plots, @plans, age, prefers_stillness())
+    draw_finale(pen, @arranged.tokens, game.plots, @plans, timing)
   } else {
-    draw_scene(pen, game.puzzle, @picture, seconds, age)
+    draw_scene(pen, game.puzzle, @picture, timing)
   }
 }
 

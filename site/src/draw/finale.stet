@@ -2,7 +2,7 @@
 import browser
 import math { pi, tau }
 import random
-import ../raids { Raid, grazing_at, progress, raid_seconds }
+import ../raids { Raid, progress, raid_seconds }
 import ../rules/grid { Cell }
 import ../rules/survey { Plot }
 import ./chase { draw_intruder, draw_owner }
@@ -10,17 +10,12 @@ import ./clue_marks { draw_clue }
 import ./garden_marks { draw_plot }
 import ./layout { Point, center_of, polar }
 import ./shapes { Pen, faded, outline }
+import ./timing { Timing }
 import ./tokens { Token }
 
-// `plans` has each fish's raids, which take turns. `age` is the seconds since the reef was solved.
-pub fn draw_finale(
-  pen: Pen,
-  tokens: [Token],
-  plots: [Plot],
-  plans: [List<Raid>],
-  age: F64,
-  is_still: Bool,
-) {
+// `plans` has each fish's raids, which take turns.
+pub fn draw_finale(pen: Pen, tokens: [Token], plots: [Plot], plans: [List<Raid>], timing: Timing) {
+  age = timing.age()
   for plot in plots {
     faded(pen, growth(plot, age), () => draw_plot(pen, plot, plots))
   }
@@ -34,9 +29,7 @@ pub fn draw_finale(
   }
 
   for fish, planned in plans {
-    // The gardens are raided out of step with each other. But in a still picture, each grazer has
-    // just arrived, and no owner has left home.
-    seconds = if is_still { grazing_at } else { max(0.0, age - 1.2 - F64(fish) * 1.4) }
+    seconds = timing.seconds_of_raids(fish)
     round = (seconds / raid_seconds).floor().to_int_clamped()
     raid = planned[round % planned.size]
     draw_intruder(pen, raid, seconds.floor_mod(raid_seconds))

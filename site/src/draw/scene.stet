@@ -15,6 +15,7 @@ import ./pencil_marks { draw_crosses, draw_dots, draw_group }
 import ./ring_marks { draw_numbers, draw_rings }
 import ./scenery { tile_size }
 import ./shapes { Pen, outline, trace_hexagon }
+import ./timing { Timing }
 
 pub data Scene {
   // The homes that each fish has left.
@@ -30,8 +31,8 @@ pub data Scene {
   cursor: Cell?,
 }
 
-// `seconds` keeps time for the fish, and `age` is how long the rings have been showing.
-pub fn draw_scene(pen: Pen, puzzle: Puzzle, scene: Scene, seconds: F64, age: F64) {
+pub fn draw_scene(pen: Pen, puzzle: Puzzle, scene: Scene, timing: Timing) {
+  (seconds, age) = (timing.seconds(), timing.age())
   draw_crosses(pen, puzzle.reef, scene.chosen, scene.open[scene.chosen])
   for plot in scene.plots { draw_plot(pen, plot, scene.plots) }
   if scene.rings is some(rings) { draw_rings(pen, puzzle.reef, rings, age) }
