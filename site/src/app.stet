@@ -26,10 +26,10 @@ view Page() {
     on.mount={double_click.guard_controls()}
     on.pointerdown={
       double_click.press_anywhere(event)
-      pointer.press_anywhere(event)
+      pointer.notice_pinch(event)
     }
     on.pointerup={double_click.release_anywhere(event)}
-    on.keydown={keyboard.press_anywhere(event)}
+    on.keydown={keyboard.run_shortcut(event)}
   >
     <Backdrop/>
     <header>

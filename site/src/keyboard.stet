@@ -1,6 +1,7 @@
 import widgets/shortcuts { Command, Listener }
 import ./game
 import ./pointer
+import ./press
 import ./rules/gardens { Fish }
 import ./species { name_of }
 import ./stroke { Tool }
@@ -43,11 +44,11 @@ fn choosing(fish: Fish) -> Command<Shortcut> {
   Command { id: :choose(fish), label: "Choose {name_of(fish)}", keys: "{fish + 1}" }
 }
 
-pub fn press_anywhere(event: KeyEvent) {
+pub fn run_shortcut(event: KeyEvent) {
   shortcut = @listener.press(event, @commands) else return
 
   // Otherwise the rest of a drag would begin a second stroke.
-  pointer.let_go()
+  press.let_go()
   match shortcut {
     :choose(fish) => game.choose(fish)
     :pick_up(tool) => game.pick_up(tool)

@@ -4,14 +4,14 @@ import ./coach { Coach }
 import ./game
 import ./measuring_panel { MeasuringPanel }
 import ./pictures { FishPicture }
-import ./pointer
+import ./press
 import ./rules/gardens { Fish }
 import ./species { color_of, name_of }
 import ./stroke { Tool }
 
 pub view Panel() {
   // A finger can press a button while the mouse is dragging. That ends the drag, as a key does.
-  <aside class.compact={game.measured is not none} on.pointerup={pointer.let_go()}>
+  <aside class.compact={game.measured is not none} on.pointerup={press.let_go()}>
     <p class="brief">"Find the {game.puzzle.fish_count()} fish that hide on this reef."</p>
     <div class="school" role="group" aria-label="Fish to find">
       for fish in 0..game.puzzle.fish_count() { <FishCard fish={fish}/> }

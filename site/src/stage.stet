@@ -13,7 +13,6 @@ import ./keyboard
 import ./narration { Narration }
 import ./pointer
 import ./raids { raids_on }
-import ./rings { Rings }
 import ./rules/depths { Dive }
 import ./rules/grid
 
@@ -42,16 +41,13 @@ live picture = Scene {
 
 live plans = List.filled_by(game.puzzle.fish_count(), fish => raids_on(game.puzzle, fish))
 
-// The time of the first frame that showed the current rings, or the finished reef.
-var began_at: F64? = none
-
-// The rings that showed before the reef was pressed, and when they began. A pinch brings them back.
-var at_rest: (Rings, F64)? = none
+// The time of the first frame that showed the finished reef.
+var finale_began_at: F64? = none
 
 task rewind {
-  restart on game.rings, game.is_celebrating, game.dive
+  restart on game.is_celebrating, game.dive
 
-  @began_at = if @at_rest is some((rings, start)) and game.rings == rings { start } else { none }
+  @finale_began_at = none
 }
 
 pub view Stage() {
@@ -64,10 +60,10 @@ pub view Stage() {
       aria-label="The reef"
       on.mount={await animate(element)}
       on.keydown={keyboard.press_on_reef(event)}
-      on.pointerdown={pointer.press(event)}
+      on.pointerdown={pointer.down(event)}
       on.pointermove={pointer.move(event)}
-      on.pointerup={pointer.release(event)}
-      on.pointercancel={pointer.cancel(event)}
+      on.pointerup={pointer.up(event)}
+      on.pointercancel={pointer.interrupt(event)}
       on.contextmenu={event.prevent_default()}
       on.pointerleave={pointer.leave()}
     ></canvas>
@@ -98,20 +94,26 @@ fn animate(canvas: HTMLCanvasElement) {
   pen = canvas.get_context("2d") else return
   loop {
     seconds = await Window.next_frame() / 1000.0
-    start = @began_at else seconds
-    @began_at = start
-    if not game.is_pressed { @at_rest = game.rings.map(rings => (rings, start)) }
     @print = Print.at_scale(Camera.fitting(game.dive.depth, css_size(canvas)).scale)
     wipe(pen)
-    draw_frame(pen, Timing.of_frame(seconds, began_at: start))
+    draw_frame(pen, seconds)
   }
 }
 
-fn draw_frame(pen: Pen, timing: Timing) {
+fn draw_frame(pen: Pen, seconds: F64) {
   if game.is_celebrating {
-    draw_finale(pen, @arranged.tokens, game.plots, @plans, timing)
+    start = @finale_began_at else seconds
+    @finale_began_at = start
+    draw_finale(
+      pen,
+      @arranged.tokens,
+      game.plots,
+      @plans,
+      Timing.of_frame(seconds, began_at: start),
+    )
   } else {
-    draw_scene(pen, game.puzzle, @picture, timing)
+    start = game.start_rings(seconds)
+    draw_scene(pen, game.puzzle, @picture, Timing.of_frame(seconds, began_at: start))
   }
 }
 

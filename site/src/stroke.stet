@@ -1,5 +1,5 @@
-// One press on the reef, from when it goes down until it's let go. It works on a draft of the
-// notes, so that it can be called off.
+// The marks that one press makes with Pencil or Place. It works on a draft of the notes, so that
+// they can be dropped.
 import ./rules/clues { Patch }
 import ./rules/gardens { Fish }
 import ./rules/grid { Cell }
