@@ -4,7 +4,7 @@ import widgets/toasts { ToastList }
 import widgets/tooltips { Tooltips }
 import ./backdrop { Backdrop }
 import ./chart { Chart }
-import ./double_click
+import ./double_click { GuardedMain }
 import ./draw/lettering { CanvasLettering, Lettering }
 import ./game
 import ./guide { Guide, Legend }
@@ -21,14 +21,9 @@ view Page() {
   var shows_chart = false
   var shows_guide = false
 
-  <main
+  <GuardedMain
     class="game dark"
-    on.mount={double_click.guard_controls()}
-    on.pointerdown={
-      double_click.press_anywhere(event)
-      pointer.notice_pinch(event)
-    }
-    on.pointerup={double_click.release_anywhere(event)}
+    on.pointerdown={pointer.notice_pinch(event)}
     on.keydown={keyboard.run_shortcut(event)}
   >
     <Backdrop/>
@@ -48,5 +43,5 @@ view Page() {
     if @shows_chart { <Chart on.close={@shows_chart = false}/> }
     <ToastList/>
     <Tooltips/>
-  </main>
+  </GuardedMain>
 }

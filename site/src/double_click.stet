@@ -11,12 +11,20 @@ const longest_pause = 500.0
 var last_in_dialog: Click? = none
 var is_dropping = false
 
-fn click_of(event: PointerEvent) -> Click {
-  Click { at: Point { x: event.client_x, y: event.client_y }, time: event.time_stamp }
+// The page's `main`, inside which that second half does nothing.
+pub view GuardedMain(children: view(), ...main) {
+  <main
+    ...
+    on.mount={shield_controls()}
+    on.pointerup={if has_dialog() { @last_in_dialog = click_of(event) }}
+    on.pointerdown={begin_press(event)}
+  >
+    children()
+  </main>
 }
 
-fn has_dialog() -> Bool { document.query_selector("dialog") is not none }
-
+// Whatever acts as soon as it's pressed has to ask this itself, since it hears before `main` does.
+// A capturing listener would hear sooner, but its event's time isn't on a page test's clock.
 pub fn is_second_half(press: PointerEvent) -> Bool {
   first = @last_in_dialog else return false
   second = click_of(press)
@@ -26,18 +34,14 @@ pub fn is_second_half(press: PointerEvent) -> Bool {
     and not has_dialog()
 }
 
-pub fn release_anywhere(event: PointerEvent) {
-  if has_dialog() { @last_in_dialog = click_of(event) }
-}
-
-pub fn press_anywhere(event: PointerEvent) {
+fn begin_press(event: PointerEvent) {
   @is_dropping = is_second_half(event)
   if @is_dropping { event.prevent_default() } else { @last_in_dialog = none }
 }
 
 // These listeners capture, so that no control hears the rest of a press that's being dropped.
-pub fn guard_controls() {
-  // A press inside a dialog never reaches `press_anywhere`.
+fn shield_controls() {
+  // A press inside a dialog never reaches `begin_press`.
   window.on_pointerdown(_ => @is_dropping = false, capture: true)
   window.on_touchstart(event => drop(event), capture: true, passive: false)
 
@@ -50,3 +54,9 @@ fn drop(event: Event) {
   event.prevent_default()
   event.stop_propagation()
 }
+
+fn click_of(event: PointerEvent) -> Click {
+  Click { at: Point { x: event.client_x, y: event.client_y }, time: event.time_stamp }
+}
+
+fn has_dialog() -> Bool { document.query_selector("dialog") is not none }

@@ -1,6 +1,5 @@
 // Turns a mouse, a pen or a finger on the canvas into a press. The keyboard shares its cursor.
 import browser
-import ./double_click { is_second_half }
 import ./draw/layout { Camera, Point, cell_under }
 import ./game
 import ./press
@@ -34,10 +33,7 @@ fn tool_for(event: PointerEvent) -> Tool? {
 }
 
 pub fn down(event: PointerEvent) {
-  if press.is_held_by_another(event.id) or is_second_finger(event) or is_second_half(event) {
-    return
-  }
-
+  if press.is_held_by_another(event.id) or is_second_finger(event) { return }
   tool = tool_for(event) else return
   press.take_hold(event.id, point_of(event), tool)
   move(event)

@@ -1,5 +1,6 @@
 // The reef's two canvases. The scenery is painted once, and what's above it on every frame.
 import browser
+import ./double_click { is_second_half }
 import ./draw/arrangement { arrange }
 import ./draw/finale { draw_finale }
 import ./draw/layout { Camera, Point }
@@ -60,7 +61,7 @@ pub view Stage() {
       aria-label="The reef"
       on.mount={await animate(element)}
       on.keydown={keyboard.press_on_reef(event)}
-      on.pointerdown={pointer.down(event)}
+      on.pointerdown={if not is_second_half(event) { pointer.down(event) }}
       on.pointermove={pointer.move(event)}
       on.pointerup={pointer.up(event)}
       on.pointercancel={pointer.interrupt(event)}
