@@ -5,7 +5,8 @@ import ./draw/arrangement { arrange }
 import ./draw/layout { Point, center_of }
 import ./draw/lettering { Lettering }
 import ./draw/print { Print }
-import ./rules/clues { Clue, Patch }
+import ./draw/verdicts { Verdict }
+import ./rules/clues { Patch }
 import ./rules/gardens { Fish, claimants }
 import ./rules/grid { Cell }
 import ./rules/hints { give_hint }
@@ -26,9 +27,10 @@ with test_tabs, Lettering = UnpaintedLettering {}
 const kept = TestColor { r: 91, g: 229, b: 143, a: 255 }
 const broken = TestColor { r: 255, g: 84, b: 104, a: 255 }
 
-// Where each clue's verdict goes, in the clues' order. That depends on the fish, so `homes` has a
-// cell for each in turn, or "-" if it's hidden.
-fn verdict_centers(canvas: Canvas, homes: Str) -> List<(Clue, Point)> {
+// Where each clue's verdict would go, in the clues' order, so that a test can also see that one
+// isn't painted. That depends on the fish, so `homes` has a cell for each in turn, or "-" if it's
+// hidden.
+fn places_for(canvas: Canvas, homes: Str) -> List<Verdict> {
   var located = List<Patch>()
   for fish, name in homes.words().list() {
     if name != "-" { located.push(Patch { fish, cell: at(name) }) }
@@ -37,18 +39,21 @@ fn verdict_centers(canvas: Canvas, homes: Str) -> List<(Clue, Point)> {
   print = Print.at_scale(canvas.camera.scale)
   plan = arrange(canvas.board.clues, located, [], [], print, has_ticks: true)
   canvas.board.clues.map(clue => {
-    index = plan.tokens.find_where(it => it.clue == clue) else panic("it's drawn")
-    (clue, plan.verdicts[index].spot.center)
+    plan.verdicts.first_where(it => it.clue == clue) else panic("every clue has a verdict")
   })
+}
+
+fn color_of(canvas: Canvas, verdict: Verdict) -> TestColor {
+  canvas.paint_at(verdict.spot.center + Point { y: -7.0 })
 }
 
 // The verdicts that are painted.
 fn verdicts(canvas: Canvas, homes: Str) -> List<Text> {
   wait(250ms)
-  verdict_centers(canvas, homes).filter_map(((clue, center)) => {
-    badge = canvas.paint_at(center + Point { y: -7.0 })
-    if badge == broken { return "red {names(clue.cells())}" }
-    if badge == kept { "tick {names(clue.cells())}" } else { none }
+  places_for(canvas, homes).filter_map(verdict => {
+    (badge, name) = (color_of(canvas, verdict), names(verdict.clue.cells()))
+    if badge == broken { return "red {name}" }
+    if badge == kept { "tick {name}" } else { none }
   })
 }
 
@@ -221,7 +226,7 @@ test "another tab shows the red mark, on a phone, and its border can still be re
 // Each verdict that's painted has its color on all four sides, and is clear of the others.
 fn expect_whole_verdicts(canvas: Canvas, homes: Str) {
   var painted = List<Point>()
-  for (_, center) in verdict_centers(canvas, homes) {
+  for center in places_for(canvas, homes).map(it => it.spot.center) {
     sides = [(0.0, -7.0), (7.0, 0.0), (0.0, 7.5), (-7.5, 0.0)].map(((x, y)) => {
       canvas.paint_at(center + Point { x, y })
     })
@@ -323,10 +328,9 @@ test "five misplaced fish each get their garden, and each clue gets its verdict"
       == if claimants(reef, homes, cell) is [owner] { some(owner) } else { none }
   }
 
-  for (clue, center) in verdict_centers(canvas, names(homes)) {
-    expect (center - middle(clue)).length() < 29.0
-    badge = canvas.paint_at(center + Point { y: -7.0 })
-    expect badge == if clue.holds(reef, homes) { kept } else { broken }
+  for verdict in places_for(canvas, names(homes)) {
+    expect (verdict.spot.center - middle(verdict.clue)).length() < 29.0
+    expect color_of(canvas, verdict) == if verdict.clue.holds(reef, homes) { kept } else { broken }
   }
 
   expect canvas.board.clues.count(clue => clue.holds(reef, homes)) == 4

@@ -5,6 +5,7 @@ import /site/src/draw/layout { Label, Point, cell_under, center_of }
 import /site/src/draw/print { Print }
 import /site/src/draw/spots { Spot }
 import /site/src/draw/tokens { Token }
+import /site/src/draw/verdicts { Verdict }
 import /site/src/rings { Count, measuring_sides }
 import /site/src/rules/clues { Patch }
 import /site/src/rules/grid { Cell }
@@ -81,9 +82,13 @@ pub fn fault_with_fish_in(board: Puzzle, homes: [Cell]) -> Literal? {
   located = List.filled_by(homes.size, fish => Patch { fish, cell: homes[fish] })
   for print in Print.all {
     plan = arrange(board.clues, located, [], [], print, has_ticks: true)
-    if plan.verdicts.size != board.clues.size { return "a clue has no verdict" }
+    judged = plan.verdicts.map(it => it.clue)
+    if judged.size != board.clues.size or not board.clues.all(clue => judged.has(clue)) {
+      return "a clue has no verdict"
+    }
+
     for at, verdict in plan.verdicts {
-      if fault_of_verdict(plan, at, verdict.spot) is some(fault) { return fault }
+      if fault_of_verdict(verdict, plan.tokens, plan.verdicts[..at]) is some(fault) { return fault }
     }
 
     if fault_of(plan, located) is some(fault) { return fault }
@@ -92,17 +97,23 @@ pub fn fault_with_fish_in(board: Puzzle, homes: [Cell]) -> Literal? {
   none
 }
 
-fn fault_of_verdict(plan: Arrangement, at: Int, badge: Spot) -> Literal? {
+fn fault_of_verdict(verdict: Verdict, tokens: [Token], earlier: [Verdict]) -> Literal? {
+  badge = verdict.spot
+
   // Each has an outline, which reaches one unit farther.
-  for other in plan.verdicts[..at] {
+  for other in earlier {
     if distance(other.spot, badge.center) < badge.radius + 2.0 {
       return "a verdict can cover another"
     }
   }
 
-  gaps = plan.tokens.map(token => distance_to_paint(token, badge.center))
-  if gaps[at] > 2.0 * badge.radius { return "a verdict can be far from its clue" }
-  if gaps.count(gap => gap <= gaps[at]) > 1 { return "a verdict can be nearer to another clue" }
+  own = tokens.first_where(it => it.clue == verdict.clue) else panic("every clue is drawn")
+  gap = distance_to_paint(own, badge.center)
+  if gap > 2.0 * badge.radius { return "a verdict can be far from its clue" }
+  if tokens.any(other => other != own and distance_to_paint(other, badge.center) <= gap) {
+    return "a verdict can be nearer to another clue"
+  }
+
   none
 }
 

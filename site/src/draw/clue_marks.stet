@@ -2,12 +2,12 @@ import browser
 import math { pi }
 import ../rules/gardens { Fish }
 import ../species { color_of }
-import ./arrangement { Verdict }
 import ./layout { Point }
 import ./lettering { Lettering }
 import ./shapes { Pen, disc, ink, line, outline, placed, trace_spot }
 import ./spots { Spot }
 import ./tokens { Token, fence_radius, fence_reach }
+import ./verdicts { Verdict }
 
 pub fn draw_clue(pen: Pen, token: Token) {
   match token.clue {

@@ -36,6 +36,18 @@ fn Spot.spill(self, middle: Point) -> F64 {
 // Something that's already there, and how bad it is to reach one unit into it.
 pub data Obstacle { spot: Spot, harm: F64 }
 
+// It's far worse to cover a letter or a number than the edge of a shape.
+const label_harm = 200.0
+const shape_harm = 10.0
+
+pub fn shapes(spots: [Spot]) -> List<Obstacle> {
+  spots.map(spot => Obstacle { spot, harm: shape_harm })
+}
+
+pub fn writing(labels: [Label]) -> List<Obstacle> {
+  labels.map(label => Obstacle { spot: spot_of(label), harm: label_harm })
+}
+
 pub fn Spot.harm(self, obstacles: [Obstacle]) -> F64 {
   obstacles.sum(obstacle => obstacle.harm * @overlap(obstacle.spot))
 }

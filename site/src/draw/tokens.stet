@@ -6,7 +6,7 @@ import ../rules/grid { Cell }
 import ../species { initial_of }
 import ./layout { Label, Point, center_of, polar }
 import ./print { Print }
-import ./spots { Spot }
+import ./spots { Obstacle, Spot, shapes, writing }
 
 // From the middle of a border to each round end of its fence, and how thick that is.
 pub const fence_reach = 21.0
@@ -33,11 +33,8 @@ pub fn Token.body(self) -> List<Spot> {
   }
 }
 
-// Whether a mark is plainly nearer to this clue than to another, by their middles and their edges.
-pub fn Token.is_nearer(self, mark: Spot, other: Token) -> Bool {
-  (mark.center - @center).length() < (mark.center - other.center).length()
-    and @gap(mark) + 4.0 < other.gap(mark)
-}
+// What other marks have to keep clear of.
+pub fn Token.obstacles(self) -> List<Obstacle> { shapes(@body()) + writing(@labels()) }
 
 // A border's edge includes the ends of its fence.
 pub fn Token.gap(self, mark: Spot) -> F64 {
