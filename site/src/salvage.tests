@@ -1,3 +1,6 @@
+// It's what a tab reads on opening, when it knows of no earlier save.
+fn read_afresh(save: Str) -> Logbook { salvaged(save, Logbook {}) }
+
 // The entry for Tide pool 2 is the middle one of three.
 fn save_with(first: Entry, middle: Str, last: Entry) -> Text {
   `{"last":"maze-7","entries":{"pool-1":`
@@ -11,34 +14,34 @@ fn save_with(first: Entry, middle: Str, last: Entry) -> Text {
 
 test "damage to one entry spares the rest" (entries: [Entry; 3], cut: u8, junk: Text) {
   damaged = json.encode(entries[1]).first_bytes(cut) + junk
-  book = salvaged(save_with(entries[0], damaged, entries[2]))
+  book = read_afresh(save_with(entries[0], damaged, entries[2]))
   expect book.entries.get("pool-1") == entries[0] and book.entries.get("maze-7") == entries[2]
 }
 
 test "an entry that only lacks its closing brace is kept" (entries: [Entry; 3]) {
   whole = json.encode(entries[1])
   save = save_with(entries[0], whole.first_bytes(whole.size - 1), entries[2])
-  expect salvaged(save).entries.values() == entries
+  expect read_afresh(save).entries.values() == entries
 }
 
 test "damage that names another reef doesn't replace that one's entry" {
   starred = Entry { standing: :unaided }
-  book = salvaged(save_with(starred, each(`"pool-1":`, `"pool-1":{},"maze-7":{}`), starred))
+  book = read_afresh(save_with(starred, each(`"pool-1":`, `"pool-1":{},"maze-7":{}`), starred))
   expect book.entries.values() == [starred, starred]
 }
 
 test "a save that's cut short keeps the entries that are whole" {
   first = Entry { hints: 3, standing: :solved }
   save = save_with(first, `{"hints":1}`, first).cut_text(`"hints":1`).0
-  expect salvaged(save).entries.values() == [first]
+  expect read_afresh(save).entries.values() == [first]
 }
 
 test "a bad entry doesn't lose the reef that was last played, nor that an entry" {
-  expect salvaged(save_with(Entry {}, "7", Entry {})).last == "maze-7"
-  expect salvaged(`{"last":7,"entries":{"pool-1":{"hints":2}}}`).entry(Dive {}).hints == 2
+  expect read_afresh(save_with(Entry {}, "7", Entry {})).last == "maze-7"
+  expect read_afresh(`{"last":7,"entries":{"pool-1":{"hints":2}}}`).entry(Dive {}).hints == 2
 }
 
-expect salvaged("not json") == Logbook {}
+expect read_afresh("not json") == Logbook {}
 
 fn book_of(played: [(Dive, Entry)], last: Dive) -> Logbook {
   Logbook { last: last.code(), entries: Map.of(played, ((dive, entry)) => (dive.code(), entry)) }
@@ -114,6 +117,11 @@ test "a name that's added anywhere is noticed, and costs only the entry that it'
 test "entries are kept from under a damaged name, even beside the right one" {
   save = `{"entries":{"pool-1":{"hints":1}},"entrias":{"pool-1":{"hints":22},"pool-2":{"hints":3}}}`
   expect reading_of(save, Logbook {}).book.entries.values().map(it => it.hints) == [1, 3]
+}
+
+test "what's in a reef's own place counts, even if it's bad and a stray one isn't" {
+  save = `{"entries":{"pool-1":{"hints":"x"},"pool-2":{"pool-1":{"hints":7}}}}`
+  expect read_afresh(save).entries.is_empty()
 }
 
 test "a reef's code is an unknown name inside an entry" {
