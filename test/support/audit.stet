@@ -9,14 +9,14 @@ import /site/src/rules/grid { Cell }
 import /site/src/rules/hints { give_hint }
 import /site/src/rules/notes { Notes }
 import /site/src/rules/puzzle { Puzzle }
-import ./crowding
+import ./crowding { Fault, check_every_crowd }
 
 // Checks a depth's reefs from 1 to `last`, and prints what's wrong. Links and saved marks only name
 // a reef, so if their checksum isn't the one that was `published`, it's the code that's wrong.
 pub fn passes(depth: Depth, last: ReefNumber, published: u32) -> Bool {
   reports = parallel.filled_by(last, index => {
     board = generate(Dive { depth, number: index + 1 })
-    (spelled_out(board), fault_in(board))
+    (spelled_out(board), first_fault(board))
   })
 
   var checksum: u32 = 0
@@ -32,26 +32,39 @@ pub fn passes(depth: Depth, last: ReefNumber, published: u32) -> Bool {
   checksum == published and reports.all(((_, fault)) => fault is none)
 }
 
-fn fault_in(board: Puzzle) -> Literal? {
+fn first_fault(board: Puzzle) -> Text? {
+  {
+    check_playable(board)
+    check_every_crowd(board)
+  } catch Fault(fault) {
+    return fault.words
+  }
+
+  none
+}
+
+fn check_playable(board: Puzzle) {
   if board.clues.any(clue => clue.cells().any(cell => board.answer.has(cell))) {
-    return "a clue is on a home"
+    fail Fault { words: "a clue is on a home" }
   }
 
   if board.clues.any(clue => clue.cells().any(cell => not board.reef.water.has(cell))) {
-    return "a clue is on coral"
+    fail Fault { words: "a clue is on coral" }
   }
 
   for fish in 0..board.fish_count() {
     planned = raids_on(board, fish)
-    if planned.is_empty() { return "a fish has no grazer to chase" }
-    if planned.any(raid => raid.edge == 0) { return "a grazer never gets into the garden" }
+    if planned.is_empty() { fail Fault { words: "a fish has no grazer to chase" } }
+    if planned.any(raid => raid.edge == 0) {
+      fail Fault { words: "a grazer never gets into the garden" }
+    }
+
     if planned.any(raid => raid.route[1..].any(cell => board.answer.has(cell))) {
-      return "a grazer is in a home"
+      fail Fault { words: "a grazer is in a home" }
     }
   }
 
-  if not is_finished_by_hints(board) { return "hints don't finish it" }
-  crowding.fault_in(board)
+  if not is_finished_by_hints(board) { fail Fault { words: "hints don't finish it" } }
 }
 
 fn is_finished_by_hints(board: Puzzle) -> Bool {
