@@ -54,6 +54,7 @@ pub fn touch(cell: Cell, tool: Tool) {
   game.hide_hint()
   if tool == :measure {
     if game.measured?.center != cell {
+      // A drag may come back to the rings from before the press, which have already spread.
       game.show(going.before.measured_from(game.puzzle.clues, cell))
     }
   } else if edit going.stroke is some(begun) {
