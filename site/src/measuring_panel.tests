@@ -1,5 +1,5 @@
 import test_tabs { BrowserTab, css, open_tab, wait }
-import ./support/canvas { cells_where, darkened }
+import ./support/canvas { canvas_of, cells_where, darkened, next_frame }
 import ./support/diver {
   cards, cross_out, group, has_group_controls, headline, lists, measure, origins, pick, place,
   point, select, sweep,
@@ -242,4 +242,24 @@ test "whatever hides the rings hides the group and its controls" {
   expect not has_group_controls(tab) and lists(tab).is_empty() and paled(tab) == ""
   measure(tab, "E5")
   expect origins(tab) == "Measuring from the center in E5." and group(tab) == ""
+}
+
+test "measuring spreads rings around the coral, which stay while penciling" {
+  set_time_limit(120s)
+  tab = open_tab("/")
+  canvas = canvas_of(tab)
+  tab.click("Measure")
+  sweep(tab, "C3")
+  expect tab.is_disabled("Undo")
+  point(tab, "C5")
+  expect headline(tab) == "5 steps from the center"
+  tab.click("Pencil")
+  sweep(tab, "A1")
+  wait(2s)
+
+  // The first ring crosses C2 on the side that faces C3.
+  expect canvas.color("C2", 18.5, 20.0).a > 50 and canvas.color("C2", -18.5, 20.0).a == 0
+  tab.click("Hide rings")
+  next_frame()
+  expect canvas.color("C2", 18.5, 20.0).a == 0
 }

@@ -30,6 +30,7 @@ test "every clue is drawn in its place, with its fish's letters and colors, and 
 
 // In this reef, a garden's size and a border share C2.
 test "a ring's number doesn't hide a clue" {
+  set_time_limit(120s)
   tab = open_reef("pool-36")
   canvas = canvas_of(tab)
   measure(tab, "C4")

@@ -5,7 +5,7 @@ import ../rules/hints { give_hint }
 import ../rules/notes { Notes }
 import ../rules/sketches { at, cells }
 import ../species { color_of, name_of }
-import ../support/canvas { Canvas, canvas_of, next_frame }
+import ../support/canvas { Canvas, canvas_of }
 import ../support/diver {
   cross_out, dive_of, headline, measure, open_reef, pick, point, saved_by, sweep,
 }
@@ -222,23 +222,4 @@ test "picking a group and crossing it out don't spread the rings again" {
   cross_out(tab)
   wait(500ms)
   expect canvas.color("F7", 0.0, 0.0).a == 255
-}
-
-test "measuring spreads rings around the coral, which stay while penciling" {
-  tab = open_tab("/")
-  canvas = canvas_of(tab)
-  tab.click("Measure")
-  sweep(tab, "C3")
-  expect tab.is_disabled("Undo")
-  point(tab, "C5")
-  expect headline(tab) == "5 steps from the center"
-  tab.click("Pencil")
-  sweep(tab, "A1")
-  wait(2s)
-
-  // The first ring crosses C2 on the side that faces C3.
-  expect canvas.color("C2", 18.5, 20.0).a > 50 and canvas.color("C2", -18.5, 20.0).a == 0
-  tab.click("Hide rings")
-  next_frame()
-  expect canvas.color("C2", 18.5, 20.0).a == 0
 }
